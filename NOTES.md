@@ -1,0 +1,26 @@
+# Notes
+
+## Open questions about the spec
+- **Should an impossible minimum stop the sheet?** The spec only says that it's reported. Most meets
+  have an event with one or two entrants, so the sheet is still printed, with that event's smallest
+  heat as large as it can be. The event gets a note, standard error a warning, and the exit code is
+  3. A minimum above the lane count can't be met by any event, and is refused outright.
+- **What if filling the first heat leaves the second too small?** The minimum is taken to hold for
+  every heat, so the second is filled the same way, from the slowest of the heats after it, and so
+  on. That keeps the earlier heats in time order.
+- **Which side of the center comes first?** The usual one: 4 5 3 6 2 7 1 8 in eight lanes, and
+  3 4 2 5 1 in five. Lanes are numbered from 1, even in a ten-lane pool.
+
+## Rules that must always hold
+1. Every entrant swims exactly once in their event. If an entry can't be read, there is no sheet.
+2. No two swimmers share a lane, and nobody gets a lane that the pool doesn't have.
+3. The fastest are dealt around the last heats, starting with the very last. The rest fill the
+   earlier heats in time order, and swimmers with no time rank slowest.
+4. In a heat, nobody is further from the center than a slower swimmer.
+5. No heat is smaller than the minimum, unless that's impossible, and then the organizer is told.
+6. The same entries and draw number give the same sheet, whatever order the entries are in.
+
+## Other rules
+- An event has as few heats as the lanes allow.
+- An event with fewer heats than are to be circle seeded has all of its heats circle seeded.
+- Swimmers with no time are tied with each other, so the draw orders them too.
