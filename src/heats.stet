@@ -24,6 +24,14 @@ pub fn reachable_minimum(swimmers: Size, rules: Rules) -> HeatSize {
   min(rules.min_heat, swimmers / swimmers.ceil_div(rules.lanes))
 }
 
+// True if the first heat is the slowest few of `ranked`, the second the next slowest, and so on.
+spec fn is_in_time_order<T: Exact>(heats: [List<T>], ranked: [T]) -> Bool {
+  every at, heat in heats {
+    end = ranked.size - heats[..at].sum(earlier => earlier.size)
+    heat.size <= end <= ranked.size and identical(heat, ranked[end - heat.size..end])
+  }
+}
+
 // Divides `ranked`, which is fastest first, into as few heats as the lanes allow. Returns them in
 // the order that they swim, each with its fastest swimmer first.
 pub fn divide<T: Copy>(ranked: [T], rules: Rules) -> List<List<T>> {
@@ -34,6 +42,25 @@ pub fn divide<T: Copy>(ranked: [T], rules: Rules) -> List<List<T>> {
 
   claim every heat in result {
     reachable_minimum(ranked.size, rules) <= heat.size <= rules.lanes
+  }
+
+  spec circled = min(rules.circle_heats, ranked.size.ceil_div(rules.lanes))
+  spec early = ranked.size.ceil_div(rules.lanes) - circled
+
+  // The fastest swimmer is in the last heat, the next in the one before, and so on around.
+  claim every at in early..result.size {
+    every round, swimmer in result[at] {
+      identical(swimmer, ranked[round * circled + (result.size - 1 - at)])
+    }
+  }
+
+  claim is_in_time_order(result[..early], ranked)
+
+  // A heat only has an empty lane if the early heats before it have no swimmer to spare.
+  claim every at, heat in result {
+    every before in 0..min(at, early) {
+      heat.size == rules.lanes or result[before].size == reachable_minimum(ranked.size, rules)
+    }
   }
 
   minimum = reachable_minimum(ranked.size, rules)
@@ -64,11 +91,31 @@ fn fill_in_time_order<T: Copy>(
   }
 
   claim every heat in result { minimum <= heat.size <= lanes }
+  claim is_in_time_order(result, ranked)
+  claim every at, heat in result {
+    heat.size == minimum or every later in at + 1..heat_count { result[later].size == lanes }
+  }
+
+  claim if ranked.size == heat_count * minimum {
+    every heat in result { heat.size == minimum }
+  }
 
   var heats = List<List<T>>(), waiting = ranked.size
   for at in 0..heat_count {
     invariant (heat_count - at) * minimum <= waiting <= (heat_count - at) * lanes
     invariant 0 <= waiting <= ranked.size
+    invariant heats.size == at and waiting == ranked.size - heats.sum(heat => heat.size)
+    invariant is_in_time_order(heats, ranked)
+    invariant every done, heat in heats {
+      heat.size == minimum
+        or waiting == (heat_count - at) * lanes
+          and every later in done + 1..at { heats[later].size == lanes }
+    }
+
+    invariant if ranked.size == heat_count * minimum {
+      waiting == (heat_count - at) * minimum and every heat in heats { heat.size == minimum }
+    }
+
     invariant every swimmer: T {
       heats.sum(heat => heat.count_of(swimmer)) + ranked[..waiting].count_of(swimmer)
         == ranked.count_of(swimmer)
