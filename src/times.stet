@@ -1,0 +1,43 @@
+// Reads and writes entry times.
+
+// A time in hundredths of a second.
+pub type Time = Int where it > 0
+
+pub data NotATime {}
+
+// Reads a time such as 28.50 or 1:02.45. Returns none for NT or a blank, which mean no time.
+pub fn parse(text: Str) -> Time? {
+  if text.is_empty() or text.equals_no_case_ascii("NT") { return none }
+  hundredths = parse_hundredths(text) else fail NotATime {}
+  time = Time.of(hundredths) else fail NotATime {}
+  time
+}
+
+// Refuses what could be a slip for another time: 28:50 for 28.50, and 102.45 for 1:02.45.
+fn parse_hundredths(text: Str) -> Int? {
+  (whole, decimals) = text.cut('.')
+  (minutes, some(seconds)) = whole.cut(':') else {
+    if whole.size > 2 { return none }
+    return try whole.parse_digits(10) * 100 + try parse_decimals(decimals else "0")
+  }
+
+  whole_seconds = try seconds.parse_digits(10)
+  if seconds.size != 2 or whole_seconds >= 60 { return none }
+  past_the_minute = whole_seconds * 100 + try parse_decimals(try decimals)
+  whole_minutes = try minutes.parse_digits(10)
+  (try whole_minutes.checked_mul(6000)).checked_add(past_the_minute)
+}
+
+// A spreadsheet drops trailing zeros, so one decimal is allowed, and means tenths.
+fn parse_decimals(digits: Str) -> Int? {
+  if digits.is_empty() or digits.size > 2 { return none }
+  digits.pad_end(2, '0').parse_digits(10)
+}
+
+pub fn format(time: Time?) -> Text {
+  hundredths = time else return "NT"
+  minutes = hundredths / 6000
+  seconds = hundredths / 100 % 60
+  decimals = (hundredths % 100).zero_pad(2)
+  if minutes == 0 { "{seconds}.{decimals}" } else { "{minutes}:{seconds.zero_pad(2)}.{decimals}" }
+}
