@@ -1,0 +1,86 @@
+// Seeds one event: ranks its entrants, divides them into heats and gives out the lanes.
+import ./heats { Rules }
+import ./lanes { LaneCount, off_center }
+import ./ranking { Entrant, is_faster }
+
+pub data Event { title: Text, entrants: List<Entrant> }
+
+pub data Start { lane: Int, entrant: Entrant }
+
+// Its starts are in lane order.
+pub data Heat { starts: List<Start> }
+
+// Its heats are in the order that they swim.
+pub data SeededEvent { title: Text, heats: List<Heat>, misses_minimum: Bool }
+
+spec fn Heat.times_entered(self, entrant: Entrant) -> Int {
+  @starts.count(start => start.entrant == entrant)
+}
+
+// True if each swimmer has a lane of their own that the pool has.
+spec fn Heat.fits_pool(self, lane_count: Int) -> Bool {
+  (every start in @starts { 1 <= start.lane <= lane_count })
+    and @starts.all_distinct(start => start.lane)
+}
+
+// True if nobody is further from the center than a slower swimmer.
+spec fn Heat.has_fastest_in_center(self, lane_count: Int) -> Bool {
+  every a in @starts {
+    every b in @starts {
+      if is_faster(a.entrant, b.entrant) {
+        off_center(a.lane, lane_count) <= off_center(b.lane, lane_count)
+      }
+    }
+  }
+}
+
+pub fn seed(event: Event, rules: Rules, draw: Int) -> SeededEvent {
+  claim every entrant: Entrant {
+    result.heats.sum(heat => heat.times_entered(entrant)) == event.entrants.count_of(entrant)
+  }
+
+  claim every heat in result.heats { heat.fits_pool(rules.lanes) }
+  claim every heat in result.heats { heat.has_fastest_in_center(rules.lanes) }
+  claim result.misses_minimum == any heat in result.heats { heat.starts.size < rules.min_heat }
+
+  // The minimum is only missed if no number of heats could meet it.
+  claim if result.misses_minimum {
+    every count: Size {
+      not (count * rules.min_heat <= event.entrants.size <= count * rules.lanes)
+    }
+  }
+
+  ranked = ranking.rank(event.entrants, event.title, draw)
+  divided = heats.divide(ranked, rules)
+
+  // Both kinds of heat keep their swimmers fastest first.
+  spec early = max(divided.size - rules.circle_heats, 0)
+  prove every at in 0..early { divided[at].sorted(is_faster) }
+  prove every at in early..divided.size { divided[at].sorted(is_faster) }
+
+  prove every swimmers in divided { swimmers.sorted(is_faster) }
+
+  SeededEvent {
+    title: event.title,
+    heats: divided.map(swimmers => give_out_lanes(swimmers, rules.lanes)),
+    misses_minimum: divided.any(swimmers => swimmers.size < rules.min_heat),
+  }
+}
+
+// `swimmers` is fastest first.
+fn give_out_lanes(swimmers: [Entrant], lane_count: LaneCount) -> Heat {
+  require swimmers.size <= lane_count
+
+  claim result.starts.size == swimmers.size
+  claim every entrant: Entrant { result.times_entered(entrant) == swimmers.count_of(entrant) }
+  claim result.fits_pool(lane_count)
+  claim if swimmers.sorted(is_faster) { result.has_fastest_in_center(lane_count) }
+
+  var starts = List<Start>()
+  for place, entrant in swimmers {
+    starts.push(Start { lane: lanes.lane_for(place, lane_count), entrant })
+  }
+
+  starts.sort_by(start => start.lane)
+  Heat { starts }
+}
