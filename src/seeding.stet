@@ -34,6 +34,12 @@ spec fn Heat.has_fastest_in_center(self, lane_count: Int) -> Bool {
   }
 }
 
+spec fn Heat.has_nobody_faster_than(self, other: Heat) -> Bool {
+  every a in @starts {
+    every b in other.starts { not is_faster(a.entrant, b.entrant) }
+  }
+}
+
 pub fn seed(event: Event, rules: Rules, draw: Int) -> SeededEvent {
   claim every entrant: Entrant {
     result.heats.sum(heat => heat.times_entered(entrant)) == event.entrants.count_of(entrant)
@@ -41,6 +47,14 @@ pub fn seed(event: Event, rules: Rules, draw: Int) -> SeededEvent {
 
   claim every heat in result.heats { heat.fits_pool(rules.lanes) }
   claim every heat in result.heats { heat.has_fastest_in_center(rules.lanes) }
+
+  // Outside the circle, nobody swims in an earlier heat than a slower swimmer.
+  claim every at in 0..result.heats.size - rules.circle_heats {
+    every later in at + 1..result.heats.size {
+      result.heats[at].has_nobody_faster_than(result.heats[later])
+    }
+  }
+
   claim result.misses_minimum == any heat in result.heats { heat.starts.size < rules.min_heat }
 
   // The minimum is only missed if no number of heats could meet it.
@@ -59,6 +73,13 @@ pub fn seed(event: Event, rules: Rules, draw: Int) -> SeededEvent {
   prove every at in early..divided.size { divided[at].sorted(is_faster) }
 
   prove every swimmers in divided { swimmers.sorted(is_faster) }
+  prove every at in 0..early {
+    every later in at + 1..divided.size {
+      every a in divided[at] {
+        every b in divided[later] { not is_faster(a, b) }
+      }
+    }
+  }
 
   SeededEvent {
     title: event.title,
@@ -73,6 +94,7 @@ fn give_out_lanes(swimmers: [Entrant], lane_count: LaneCount) -> Heat {
 
   claim result.starts.size == swimmers.size
   claim every entrant: Entrant { result.times_entered(entrant) == swimmers.count_of(entrant) }
+  claim every start in result.starts { swimmers.has(start.entrant) }
   claim result.fits_pool(lane_count)
   claim if swimmers.sorted(is_faster) { result.has_fastest_in_center(lane_count) }
 
