@@ -24,3 +24,11 @@
 - An event has as few heats as the lanes allow.
 - An event with fewer heats than are to be circle seeded has all of its heats circle seeded.
 - Swimmers with no time are tied with each other, so the draw orders them too.
+- Names, teams and events are compared without regard to case, spacing or invisible characters.
+  Accents count.
+- A time that could be a slip for another is refused: `28:50`, `102.45`, `1:2.45` and `0.00`. So are
+  thousandths, a decimal comma and a course letter, as in `28.50Y`.
+- Every row has to have as many cells as the header. Rows whose cells are all blank are skipped.
+- A line break or a control character in an event, a name, a team or a time is refused.
+- A file with no entries is refused. After a bad header, a misplaced quote or text that isn't UTF-8,
+  later problems aren't looked for.

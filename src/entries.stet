@@ -1,0 +1,110 @@
+// Reads the entries file, which is CSV with a header row.
+import csv
+import unicode
+import ./names
+import ./ranking { Entrant }
+import ./times
+
+pub data Entry { line: Int, event: Text, entrant: Entrant }
+
+pub data Problem { line: Int, message: Text }
+
+// Each row that isn't blank is an entry or a problem. After a problem with the header, the encoding
+// or the quotes, the rest of the file isn't read.
+pub data Contents { entries: List<Entry> = [], problems: List<Problem> = [] }
+
+// Where each column is in a row, and how many there are.
+data Columns { event: Size, name: Size, team: Size?, time: Size, count: Size }
+
+pub fn read(file: [u8]) -> Contents {
+  var contents = Contents {}
+  read_into(edit contents, file) catch e {
+    contents.problems.push(match e {
+      Problem(problem) => problem
+      csv.ParseError(error) => Problem { line: error.line, message: "{error.kind.message()}" }
+    })
+  }
+
+  contents
+}
+
+fn read_into(edit contents: Contents, file: [u8]) {
+  text = decode(file)
+  var reader = csv.reader(text, csv.guess_separator(text))
+  if not next_row(edit reader) { fail Problem { line: 1, message: "the file is empty" } }
+  header_line = reader.line
+  columns = find_columns(reader.row, header_line)
+
+  while next_row(edit reader) {
+    entry = read_entry(reader.row, columns, reader.line) catch problem {
+      contents.problems.push(problem)
+      continue
+    }
+
+    contents.entries.push(entry)
+  }
+
+  if contents.entries.is_empty() and contents.problems.is_empty() {
+    fail Problem { line: header_line, message: "there are no entries after the header" }
+  }
+}
+
+fn decode(file: [u8]) -> Str {
+  file.utf8() else {
+    at = file.split('\n').list().find_where(line => line.utf8() is none)
+      else panic("text that isn't UTF-8 has a line that isn't")
+    fail Problem { line: at + 1, message: "this isn't UTF-8 text; save the file as CSV UTF-8" }
+  }
+}
+
+// Skips the rows of empty cells that spreadsheets leave behind.
+fn next_row(edit reader: csv.Reader) -> Bool {
+  while reader.next() {
+    if not reader.row.all(cell => cell.is_blank()) { return true }
+  }
+
+  false
+}
+
+fn find_columns(header: [Text], line: Int) -> Columns {
+  keys = header.map(title => names.key(title))
+  for title in ["event", "name", "team", "time"] {
+    if keys.count(key => key == title) > 1 {
+      fail Problem { line, message: "the header has more than one {title} column" }
+    }
+  }
+
+  (some(event), some(name), some(time)) = (keys.find("event"), keys.find("name"), keys.find("time"))
+    else fail Problem { line, message: "the header needs the columns event, name and time" }
+  Columns { event, name, team: keys.find("team"), time, count: header.size }
+}
+
+fn read_entry(row: [Text], columns: Columns, line: Int) -> Entry {
+  if row.size != columns.count {
+    cells = row.size.with_noun("cell", "cells")
+    fail Problem { line, message: "the row has {cells}, but the header has {columns.count}" }
+  }
+
+  event = read_cell(row[columns.event], "event", line)
+  name = read_cell(row[columns.name], "name", line)
+  team = if columns.team is some(at) { read_cell(row[at], "team", line) } else { "" }
+  typed_time = read_cell(row[columns.time], "time", line)
+
+  if names.key(event).is_empty() { fail Problem { line, message: "the event is blank" } }
+  if names.key(name).is_empty() { fail Problem { line, message: "the name is blank" } }
+  time = times.parse(typed_time) catch _ {
+    fail Problem { line, message: "\"{typed_time}\" isn't a time; write 28.50, 1:02.45 or NT" }
+  }
+
+  Entry { line, event, entrant: Entrant { name, team, time } }
+}
+
+// A line break isn't tidied into a space, since it can mean that stray quotes have swallowed other
+// swimmers' rows.
+fn read_cell(cell: Str, column: Str, line: Int) -> Text {
+  if unicode.trim(cell).chars.any(char => char.is_unsafe_to_print()) {
+    fail Problem { line, message: "the {column} has a line break or a control character in it" }
+  }
+
+  names.tidy(cell)
+}

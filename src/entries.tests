@@ -1,0 +1,64 @@
+const header = "event,name,team,time\n"
+
+fn problems(file: [u8]) -> List<Text> {
+  read(file).problems.map(problem => "{problem.line}: {problem.message}")
+}
+
+fn entry(line: Int, name: Str, team: Str, time: times.Time?) -> Entry {
+  Entry { line, event: "50 Free", entrant: Entrant { name, team, time } }
+}
+
+test "each row is an entry" {
+  expect read("{header}50 Free,\"Lee, Ann\",Otters,28.50\n 50  Free , Bo ,, NT ")
+    == Contents { entries: [entry(2, "Lee, Ann", "Otters", 2850), entry(3, "Bo", "", none)] }
+}
+
+test "a spreadsheet's export is read, with any columns in any order and no team" {
+  file = "\u{feff}Time,Age, NAME ,Event\r\n,,,\r\n\r\n28.5,12,Ann,50 Free\r\n,,,\r\n"
+  expect read(file.replace(",", each(",", ";", "\t")))
+    == Contents { entries: [entry(4, "Ann", "", 2850)] }
+}
+
+test "every bad row is reported, with its line" {
+  rows = [
+    ",Ann,Otters,28.50",
+    "50 Free,\u{200b},Otters,28.50",
+    "50 Free,Cy,Otters,28:50",
+    "50 Free,Di,Otters,28.50",
+    "50 Free,Lee, Ed,Otters,28.50",
+    "50 Free,Flo,28.50",
+    "50 Free,Gus,\u{1b}[2J,28.50",
+  ]
+  expect problems(header + rows.join("\n")) == [
+    "2: the event is blank",
+    "3: the name is blank",
+    "4: \"28:50\" isn't a time; write 28.50, 1:02.45 or NT",
+    "6: the row has 5 cells, but the header has 4",
+    "7: the row has 3 cells, but the header has 4",
+    "8: the team has a line break or a control character in it",
+  ]
+}
+
+test "stray quotes can't swallow a swimmer" {
+  expect problems("{header}50 Free,\"Ann,Otters,28.50\n50 Free,Bo\",Otters,29.00\n")
+    == ["2: the name has a line break or a control character in it"]
+  expect problems("{header}50 Free,\"Ann,Otters,28.50\n50 Free,Bo,Otters,29.00\n")
+    == ["2: a quote isn't closed"]
+}
+
+test "a file that can't be used at all is reported" {
+  expect problems(each("", "\n\n")) == ["1: the file is empty"]
+  expect problems(header) == ["1: there are no entries after the header"]
+  expect problems("50 Free,Ann,Otters,28.50\n")
+    == ["1: the header needs the columns event, name and time"]
+  expect problems("event,name,time,Time\n") == ["1: the header has more than one time column"]
+  expect problems(concat([header, "50 Free,Zo", [0xeb], ",Otters,28.50\n"]))
+    == ["2: this isn't UTF-8 text; save the file as CSV UTF-8"]
+}
+
+test "a damaged file gives entries or problems" (position: u16, new_byte: u8?) {
+  var file = copy "{header}50 Free,\"Lee, Zoë\",Otters,1:02.45\r\n50 Free,Bo,,NT\n".bytes
+  at = Int(position) % file.size
+  if new_byte is some(byte) { file[at] = byte } else { file.truncate(at) }
+  expect read(file) != Contents {}
+}
