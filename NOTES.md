@@ -32,3 +32,5 @@
 - A line break or a control character in an event, a name, a team or a time is refused.
 - A file with no entries is refused. After a bad header, a misplaced quote or text that isn't UTF-8,
   later problems aren't looked for.
+- An event that's spelled several ways is printed with the spelling that sorts first, which puts
+  capitals before small letters.

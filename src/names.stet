@@ -15,6 +15,19 @@ pub fn key(name: Str) -> Text {
   unicode.name_key(tidy(visible))
 }
 
+// Sorts names by their keys, but compares numbers by value, so "Event 9" is before "Event 10".
+pub fn sort_key(name: Str) -> List<(List<u8>, Int, List<u8>)> {
+  key(name).bytes.chunks_by(byte => byte.is_digit()).map(run => {
+    if not run[0].is_digit() { return (copy run, 0, []) }
+    digits = run[run.skip(0, "0")..]
+    ([], digits.size, copy digits)
+  })
+}
+
 expect tidy("  Ann \u{a0} Lee ") == "Ann Lee"
 expect key("ZOË  Lee") == key("Zoe\u{308} \u{200b}lee")
 expect key("Zoë Lee") != key("Zoe Lee")
+expect sort_key("Event 9") < sort_key("event 10")
+expect sort_key("Event 009") < sort_key("Event 10")
+expect sort_key("10 Back") < sort_key("10 Free")
+expect sort_key("10 Free") < sort_key("Back")

@@ -1,0 +1,31 @@
+fn file_of(rows: [Str]) -> Text { "event,name,team,time\n{rows.join("\n")}" }
+
+fn describe(rows: [Str]) -> List<Text> {
+  read(file_of(rows)).map(event => {
+    "{event.title}: {event.entrants.map(entrant => entrant.name).join(" ")}"
+  })
+}
+
+test "entries are gathered by event, and events are in the order of their numbers" {
+  expect describe(["10 Fly,Ann,A,NT", "9 Free,Ann,A,NT", "10 Fly,Bo,A,NT"])
+    == ["9 Free: Ann", "10 Fly: Ann Bo"]
+}
+
+test "an event that's spelled two ways has one title, whichever comes first" {
+  expect describe(["50 free,Ann,A,NT", "50  Free,Bo,A,NT"]) == ["50 Free: Ann Bo"]
+  expect describe(["50  Free,Bo,A,NT", "50 free,Ann,A,NT"]) == ["50 Free: Bo Ann"]
+}
+
+test "namesakes on different teams are different swimmers" {
+  expect describe(["50 Free,Ann,A,NT", "50 Free,Ann,B,NT"]) == ["50 Free: Ann Ann"]
+}
+
+test "a swimmer who is entered twice is reported along with the other problems" {
+  file = file_of(["50 Free,Ann Lee,A,NT", "50 free,ANN  LEE,a,28.50", "50 Free,,A,NT"])
+  expect read(file) fails BadEntries {
+    problems: [
+      Problem { line: 3, message: "ANN LEE is already entered in 50 free, on line 2" },
+      Problem { line: 4, message: "the name is blank" },
+    ],
+  }
+}
