@@ -48,6 +48,13 @@ pub fn seed(event: Event, rules: Rules, draw: Int) -> SeededEvent {
   claim every heat in result.heats { heat.fits_pool(rules.lanes) }
   claim every heat in result.heats { heat.has_fastest_in_center(rules.lanes) }
 
+  // The heats are those of `divide`, in the same order, so its claims hold for them too.
+  spec planned = heats.divide(ranking.rank(event.entrants, event.title, draw), rules)
+  claim result.heats.size == planned.size
+  claim every at, heat in result.heats {
+    every entrant: Entrant { heat.times_entered(entrant) == planned[at].count_of(entrant) }
+  }
+
   // Outside the circle, nobody swims in an earlier heat than a slower swimmer.
   claim every at in 0..result.heats.size - rules.circle_heats {
     every later in at + 1..result.heats.size {
