@@ -21,7 +21,6 @@
 6. The same entries and draw number give the same sheet, whatever order the entries are in.
 
 ## Other rules
-- An event has as few heats as the lanes allow.
 - An event with fewer heats than are to be circle seeded has all of its heats circle seeded.
 - Swimmers with no time are tied with each other, so the draw orders them too.
 - Names, teams and events are compared without regard to case, spacing or invisible characters.
