@@ -103,9 +103,12 @@ fn fill_in_time_order<T: Copy>(
   var heats = List<List<T>>(), waiting = ranked.size
   for at in 0..heat_count {
     invariant (heat_count - at) * minimum <= waiting <= (heat_count - at) * lanes
-    invariant 0 <= waiting <= ranked.size
     invariant heats.size == at and waiting == ranked.size - heats.sum(heat => heat.size)
+
+    // The heats so far are the slow end of `ranked`, and the first `waiting` swimmers are left.
     invariant is_in_time_order(heats, ranked)
+
+    // Once a heat takes more than the minimum, those who are left exactly fill the later heats.
     invariant every done, heat in heats {
       heat.size == minimum
         or waiting == (heat_count - at) * lanes

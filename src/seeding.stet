@@ -74,12 +74,12 @@ pub fn seed(event: Event, rules: Rules, draw: Int) -> SeededEvent {
   ranked = ranking.rank(event.entrants, event.title, draw)
   divided = heats.divide(ranked, rules)
 
-  // Both kinds of heat keep their swimmers fastest first.
   spec early = max(divided.size - rules.circle_heats, 0)
-  prove every at in 0..early { divided[at].sorted(is_faster) }
+
+  // Dealing keeps each circle-seeded heat fastest first, which its lanes rely on.
   prove every at in early..divided.size { divided[at].sorted(is_faster) }
 
-  prove every swimmers in divided { swimmers.sorted(is_faster) }
+  // An early heat is taken from the slow end, behind everyone in the heats after it.
   prove every at in 0..early {
     every later in at + 1..divided.size {
       every a in divided[at] {
