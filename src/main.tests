@@ -54,6 +54,19 @@ test "bad entries are all listed, and there's no sheet" with scenarios {
   })
 }
 
+test "a scratch that changes how the event is spelled redraws nobody" with scenarios {
+  with_tool(() => {
+    tied = ["Bo", "Cy", "Di"].map(name => "50 free\u{200b},{name},NT\n").join("")
+    for first_row in ["50 Free,Ann,NT\n", ""] {
+      input = "event,name,time\n{first_row}{tied}"
+
+      // In one lane, the heats are the ranking, from last to first.
+      printed = run_command("- --lanes 1 --min-heat 1 --draw 1", input: input).stdout
+      expect printed.words().filter(word => word is "Bo" | "Cy" | "Di") == ["Bo", "Di", "Cy"]
+    }
+  })
+}
+
 fn expect_refusal(arguments: Str, message: Str) {
   expect run_command(arguments) == CommandResult { exit_code: 2, stderr: "heats: {message}\n" }
 }

@@ -1,6 +1,6 @@
 // Puts an event's entrants in order, from fastest to slowest.
 import sha256
-import unicode
+import ./names
 import ./times { Time }
 
 pub data Entrant { name: Text, team: Text, time: Time? }
@@ -37,6 +37,6 @@ pub proof fn entry_order_is_ignored(a: [Entrant], b: [Entrant], event: Str, draw
 // doesn't redraw other swimmers' ties. Changing it would change the sheets that organizers have
 // already published.
 fn ticket(entrant: Entrant, event: Str, draw: Int) -> u64 {
-  keys = [event, entrant.name[..], entrant.team[..]].map(unicode.name_key)
+  keys = [event, entrant.name[..], entrant.team[..]].map(names.key)
   sha256.sha256("{draw}\n{keys.join("\n")}").load_be64(0)
 }

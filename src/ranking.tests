@@ -20,6 +20,31 @@ test "a scratch doesn't redraw the others' ties" (draw: Int) {
     == rank(entrants, "50 Free", draw).filter(ranked => ranked.name != "Ann")
 }
 
+// Each is a way to write "Zoë Lee".
+const spellings: List<Text> = [
+  "ZOË LEE",
+  " Zoë \u{a0}Lee ",
+  "Zoe\u{308} Lee",
+  "Zoe\u{200b}\u{308} Lee",
+  "\u{feff}Zoë \u{2060} L\u{ad}ee",
+]
+
+// Returns where a swimmer ranks in a tie with nine others.
+fn place_in_tie(name: Str, team: Str, event: Str, draw: Int) -> Int? {
+  swimmer = Entrant { name, team, time: none }
+  rank(List.filled_by(9, at => entrant("{at}")) + [swimmer], event, draw).find(swimmer)
+}
+
+test "the draw treats two spellings of a name, a team or an event alike" {
+  (usual, other) = ("Zoë Lee", spellings[each(0..spellings.size)])
+  for draw in 0..5 {
+    place = place_in_tie(usual, usual, usual, draw)
+    expect place_in_tie(other, usual, usual, draw) == place
+    expect place_in_tie(usual, other, usual, draw) == place
+    expect place_in_tie(usual, usual, other, draw) == place
+  }
+}
+
 test "every order of a three-way tie is drawn about as often" {
   entrants = ["Ann", "Bo", "Cy"].map(name => entrant(name))
   var counts = Map<Text, Int>()
