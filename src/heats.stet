@@ -56,6 +56,14 @@ pub fn divide<T: Copy>(ranked: [T], rules: Rules) -> List<List<T>> {
 
   claim is_in_time_order(result[..early], ranked)
 
+  // The circle has only swimmers who rank ahead of everyone in the early heats.
+  claim every at in early..result.size {
+    every round in 0..result[at].size {
+      round * circled + (result.size - 1 - at)
+        < ranked.size - result[..early].sum(heat => heat.size)
+    }
+  }
+
   // A heat only has an empty lane if the early heats before it have no swimmer to spare.
   claim every at, heat in result {
     every before in 0..min(at, early) {

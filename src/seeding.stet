@@ -73,25 +73,64 @@ pub fn seed(event: Event, rules: Rules, draw: Int) -> SeededEvent {
 
   ranked = ranking.rank(event.entrants, event.title, draw)
   divided = heats.divide(ranked, rules)
-
-  spec early = max(divided.size - rules.circle_heats, 0)
-
-  // Dealing keeps each circle-seeded heat fastest first, which its lanes rely on.
-  prove every at in early..divided.size { divided[at].sorted(is_faster) }
-
-  // An early heat is taken from the slow end, behind everyone in the heats after it.
-  prove every at in 0..early {
-    every later in at + 1..divided.size {
-      every a in divided[at] {
-        every b in divided[later] { not is_faster(a, b) }
-      }
-    }
-  }
+  proof circle_is_fastest_first(ranked, rules)
+  proof early_heats_are_slower(ranked, rules)
 
   SeededEvent {
     title: event.title,
     heats: divided.map(swimmers => give_out_lanes(swimmers, rules.lanes)),
     misses_minimum: divided.any(swimmers => swimmers.size < rules.min_heat),
+  }
+}
+
+// Dealing keeps each circle-seeded heat fastest first, which its lanes rely on.
+proof fn circle_is_fastest_first(ranked: [Entrant], rules: Rules) {
+  require ranked.sorted(is_faster)
+
+  spec divided = heats.divide(ranked, rules)
+  spec circled = min(rules.circle_heats, divided.size)
+  claim every at in divided.size - circled..divided.size { divided[at].sorted(is_faster) } by {
+    spec offset = divided.size - 1 - at
+    prove every i in 0..divided[at].size {
+      every j in 0..i { not is_faster(divided[at][i], divided[at][j]) }
+    } by {
+      prove 0 <= j * circled + offset < i * circled + offset < ranked.size
+      prove identical(divided[at][i], ranked[i * circled + offset])
+      prove identical(divided[at][j], ranked[j * circled + offset])
+    }
+  }
+}
+
+// An early heat is taken from the slow end, behind everyone in the heats after it.
+proof fn early_heats_are_slower(ranked: [Entrant], rules: Rules) {
+  require ranked.sorted(is_faster)
+
+  spec divided = heats.divide(ranked, rules)
+  spec circled = min(rules.circle_heats, divided.size)
+  spec early = divided.size - circled
+  claim every at in 0..early {
+    every later in at + 1..divided.size {
+      every a in divided[at] {
+        every b in divided[later] { not is_faster(a, b) }
+      }
+    }
+  } by {
+    // The heat starts at this rank, and the later ones have only ranks ahead of it.
+    spec start = ranked.size - divided[..at + 1].sum(heat => heat.size)
+    prove 0 <= start <= ranked.size
+    prove ranked[start..].has(a)
+    if later < early {
+      prove divided[..at + 1].sum(heat => heat.size) <= divided[..later].sum(heat => heat.size)
+      prove ranked[..start].has(b)
+    } else {
+      prove divided[..at + 1].sum(heat => heat.size) <= divided[..early].sum(heat => heat.size)
+      if divided[later].find(b) is some(round) {
+        spec place = round * circled + (divided.size - 1 - later)
+        prove 0 <= place < start and identical(b, ranked[place])
+      }
+
+      prove ranked[..start].has(b)
+    }
   }
 }
 
