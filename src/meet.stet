@@ -1,28 +1,101 @@
 // Turns the entries file into a meet's events.
+part proofs/meet
+
 import ./entries { Entry, Problem }
 import ./names
+import ./ranking { Entrant, are_different_swimmers, is_same_swimmer }
 import ./seeding { Event }
 
 // The problems are in line order.
 pub data BadEntries { problems: List<Problem> }
 
+// The entrants of the event whose title has this key, in the order that they were entered.
+spec fn entered_in(key: Str, all: [Entry]) -> [Entrant] {
+  all.filter(entry => names.key(entry.event) == key).map(entry => entry.entrant)
+}
+
+// True if some entry spells its event this way, and none has a spelling of it that sorts earlier.
+spec fn is_first_spelling(title: Str, all: [Entry]) -> Bool {
+  all.any(entry => entry.event == title) and every entry in all {
+    if names.key(entry.event) == names.key(title) { title <= entry.event }
+  }
+}
+
+spec fn is_printed_before(a: Str, b: Str) -> Bool {
+  (names.sort_key(a), a) < (names.sort_key(b), b)
+}
+
+// A proof only knows about a call inside a `filter` if that call is known to return.
+spec fn has_keys(all: [Entry]) -> Bool {
+  every entry in all { names.key(entry.event) returns _ }
+}
+
+// True if each entry's event is there once, in order, with exactly the swimmers who entered it.
+pub spec fn are_events_of(events: [Event], all: [Entry]) -> Bool {
+  has_keys(all)
+    and (every entry in all {
+      events.any(event => names.key(event.title) == names.key(entry.event))
+    })
+    and events.all_distinct(event => names.key(event.title))
+    and (every event in events { event.entrants == entered_in(names.key(event.title), all) })
+    and (every event in events { is_first_spelling(event.title, all) })
+    and events.sorted((a, b) => is_printed_before(a.title, b.title))
+}
+
+spec fn is_repeat(a: Entry, b: Entry) -> Bool {
+  names.key(a.event) == names.key(b.event) and is_same_swimmer(a.entrant, b.entrant)
+}
+
+// True if nobody is entered twice in one event, under any spelling.
+pub spec fn has_no_repeats(all: [Entry]) -> Bool {
+  every i in 0..all.size {
+    every j in 0..i { not is_repeat(all[i], all[j]) }
+  }
+}
+
 // Returns the events in the order of their titles. One bad entry fails the whole file, since a
 // sheet without it would leave a swimmer out.
 pub fn read(file: [u8]) -> List<Event> {
+  spec given = entries.read(file)
+  claim succeeds == (given.problems.is_empty() and has_no_repeats(given.entries))
+  claim if succeeds { are_events_of(result, given.entries) }
+  claim if succeeds {
+    every event in result { are_different_swimmers(event.entrants) }
+  }
+
   contents = entries.read(file)
   problems = contents.problems + find_repeats(contents.entries)
   if not problems.is_empty() {
     fail BadEntries { problems: problems.sorted_by(problem => problem.line) }
   }
 
-  group_into_events(contents.entries)
+  events = group_into_events(contents.entries)
+  proof nobody_is_in_an_event_twice(events, given.entries)
+  events
 }
 
 // A swimmer is known by their name and team.
+fn identity(entry: Entry) -> (Text, Text, Text) {
+  (names.key(entry.event), names.key(entry.entrant.name), names.key(entry.entrant.team))
+}
+
 fn find_repeats(all: [Entry]) -> List<Problem> {
+  claim result.is_empty() == has_no_repeats(all)
+
   var first_lines = Map<(Text, Text, Text), Int>(), problems = List<Problem>()
-  for entry in all {
-    key = (names.key(entry.event), names.key(entry.entrant.name), names.key(entry.entrant.team))
+  for at, entry in all {
+    invariant problems.is_empty() == has_no_repeats(all[..at])
+    invariant every i in 0..at {
+      identity(all[i]) returns _ and first_lines.has(identity(all[i]))
+    }
+
+    invariant every seen, _ in first_lines {
+      any i in 0..at { identity(all[i]) == seen }
+    }
+
+    key = identity(entry)
+    prove every i in 0..at { is_repeat(entry, all[i]) == (identity(all[i]) == key) }
+    prove first_lines.has(key) == any i in 0..at { is_repeat(entry, all[i]) }
     if first_lines.get(key) is some(first) {
       message = "{entry.entrant.name} is already entered in {entry.event}, on line {first}"
       problems.push(Problem { line: entry.line, message })
@@ -36,16 +109,47 @@ fn find_repeats(all: [Entry]) -> List<Problem> {
 
 fn group_into_events(all: [Entry]) -> List<Event> {
   claim result.sum(event => event.entrants.size) == all.size
+  claim are_events_of(result, all)
 
   var events = Map<Text, Event>()
-  for entry in all {
+  for at, entry in all {
+    invariant events.values().sum(event => event.entrants.size) == at
+    invariant every earlier in all[..at] { events.has(names.key(earlier.event)) }
+    invariant has_keys(all[..at])
+    invariant every key, event in events { key == names.key(event.title) }
+    invariant every key, event in events { event.entrants == entered_in(key, all[..at]) }
+    invariant every _, event in events { is_first_spelling(event.title, all[..at]) }
+
     edit event =
       events.get_or_insert(names.key(entry.event), Event { title: entry.event, entrants: [] })
     event.entrants.push(entry.entrant)
 
-    // Taking the first spelling would let the order of the entries show in the sheet.
+    // Taking the earliest entry's spelling would let the order of the entries show in the sheet.
     if entry.event < event.title { event.title = entry.event }
   }
 
-  events.values().sorted_by(event => (names.sort_key(event.title), event.title))
+  unsorted = events.values()
+  prove has_keys(all)
+  prove every entry in all {
+    unsorted.any(event => names.key(event.title) == names.key(entry.event))
+  }
+
+  prove unsorted.all_distinct(event => names.key(event.title))
+  prove every event in unsorted {
+    event.entrants == entered_in(names.key(event.title), all)
+      and is_first_spelling(event.title, all)
+  }
+
+  sorted = in_title_order(unsorted)
+  proof permutation_has_same_items(sorted, unsorted)
+  proof permutation_distinct(sorted, unsorted, event => names.key(event.title))
+  sorted
+}
+
+fn in_title_order(events: [Event]) -> List<Event> {
+  claim is_permutation(result, events)
+  claim result.sorted((a, b) => is_printed_before(a.title, b.title))
+
+  prove is_strict_weak_order(events, (a, b) => is_printed_before(a.title, b.title))
+  events.sorted_by(event => (names.sort_key(event.title), event.title))
 }

@@ -29,3 +29,16 @@ test "a swimmer who is entered twice is reported along with the other problems" 
     ],
   }
 }
+
+test "invisible characters don't make another event, or hide a repeated entry" {
+  expect describe(["50 Free,Ann,A,NT", "50 Fr\u{ad}ee,Bo,A,NT"]) == ["50 Free: Ann Bo"]
+
+  repeat = each("50 \u{200b}Free,Ann,A,NT", "50 Free,A\u{200b}nn,A,NT", "50 Free,Ann,A\u{2060},NT")
+  expect read(file_of(["50 Free,Ann,A,NT", repeat])) fails BadEntries { .. }
+}
+
+test "titles that differ by a space or a zero are different events, in one order" {
+  rows = ["1 50 Free,Ann,A,NT", "150 Free,Ann,A,NT", "01 50 Free,Ann,A,NT"]
+  expect describe(each(rows.list(), rows.reversed()))
+    == ["01 50 Free: Ann", "1 50 Free: Ann", "150 Free: Ann"]
+}

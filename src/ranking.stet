@@ -15,6 +15,12 @@ pub spec fn is_same_swimmer(a: Entrant, b: Entrant) -> Bool {
   names.key(a.name) == names.key(b.name) and names.key(a.team) == names.key(b.team)
 }
 
+pub spec fn are_different_swimmers(entrants: [Entrant]) -> Bool {
+  every i in 0..entrants.size {
+    every j in 0..i { not is_same_swimmer(entrants[i], entrants[j]) }
+  }
+}
+
 // The whole order of an event: by time, and then by the draw.
 spec fn ranks_ahead(a: Entrant, b: Entrant, event_key: Str, draw: Int) -> Bool {
   opaque
