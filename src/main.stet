@@ -4,7 +4,6 @@ import io
 import ./heats { HeatCount, HeatSize, Rules }
 import ./lanes { LaneCount }
 import ./meet
-import ./seeding
 import ./sheet
 
 // Prints a swim meet's heat sheet. FILE is CSV, with the columns event, name, time and, if you
@@ -42,7 +41,7 @@ fn run(options: Options) -> Outcome {
   }
 
   rules = Rules { lanes: options.lanes, circle_heats: options.circle, min_heat: options.min_heat }
-  seeded = events.map(event => seeding.seed(event, rules, options.draw))
+  seeded = meet.seed(events, rules, options.draw)
   io.with_stdout(print => print(sheet.format(seeded, rules, options.draw))) catch e {
     warn("the sheet is incomplete: {e}")
     return :output_lost

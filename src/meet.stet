@@ -1,10 +1,11 @@
-// Turns the entries file into a meet's events.
+// Turns the entries file into a meet's events, and seeds them.
 part proofs/meet
 
 import ./entries { Entry, Problem }
+import ./heats { Rules }
 import ./names
 import ./ranking { Entrant, are_different_swimmers, is_same_swimmer }
-import ./seeding { Event }
+import ./seeding { Event, SeededEvent }
 
 // The problems are in line order.
 pub data BadEntries { problems: List<Problem> }
@@ -152,4 +153,43 @@ fn in_title_order(events: [Event]) -> List<Event> {
 
   prove is_strict_weak_order(events, (a, b) => is_printed_before(a.title, b.title))
   events.sorted_by(event => (names.sort_key(event.title), event.title))
+}
+
+pub fn seed(events: [Event], rules: Rules, draw: Int) -> List<SeededEvent> {
+  claim result.size == events.size
+  claim every at, event in events { result[at] == seeding.seed(event, rules, draw) }
+
+  events.map(event => seeding.seed(event, rules, draw))
+}
+
+spec fn without_line(entry: Entry) -> Entry { Entry { ..entry, line: 0 } }
+
+spec fn are_reordered(a: [Entry], b: [Entry]) -> Bool {
+  is_permutation(a.map(without_line), b.map(without_line))
+}
+
+// Two files with the same entries are seeded alike, down to their events' titles and order.
+pub proof fn entry_order_is_ignored(a: [u8], b: [u8], rules: Rules, draw: Int) {
+  spec in_a = entries.read(a).entries
+  spec in_b = entries.read(b).entries
+  claim if are_reordered(in_a, in_b) and read(a) returns first and read(b) returns second {
+    if seed(first, rules, draw) returns _ and seed(second, rules, draw) returns _ {
+      seed(first, rules, draw) == seed(second, rules, draw)
+    }
+  }
+
+  if are_reordered(in_a, in_b) and read(a) returns first and read(b) returns second {
+    if seed(first, rules, draw) returns _ and seed(second, rules, draw) returns _ {
+      same_seeding(in_a, in_b, first, second, rules, draw)
+    }
+  }
+}
+
+// If one order of the entries is refused for a repeat, so is every other.
+pub proof fn repeats_are_found_in_any_order(a: [Entry], b: [Entry]) {
+  require are_reordered(a, b)
+
+  claim has_no_repeats(a) == has_no_repeats(b)
+
+  permutation_all_pairs(a.map(without_line), b.map(without_line), (x, y) => not is_repeat(x, y))
 }

@@ -5,7 +5,6 @@ import random
 import sha256
 import ./heats { Rules }
 import ./meet
-import ./seeding
 import ./sheet
 
 // Swimmers are named by their rank, and 0 is the fastest.
@@ -115,7 +114,7 @@ fn model_sheet(swimmers: [Swimmer], rules: Rules, draw: Int) -> List<Text> {
 fn real_sheet(swimmers: [Swimmer], rules: Rules, draw: Int) -> Text {
   rows = swimmers.map(swimmer => "{swimmer.race.title},{swimmer.name},eels,{swimmer.pace.text}")
   events = meet.read("event,name,team,time\n{rows.join("\n")}")
-  sheet.format(events.map(event => seeding.seed(event, rules, draw)), rules, draw)
+  sheet.format(meet.seed(events, rules, draw), rules, draw)
 }
 
 fn without_layout(text: Str) -> List<Text> {

@@ -41,6 +41,7 @@ spec fn Heat.has_nobody_faster_than(self, other: Heat) -> Bool {
 }
 
 pub fn seed(event: Event, rules: Rules, draw: Int) -> SeededEvent {
+  claim result.title == event.title
   claim every entrant: Entrant {
     result.heats.sum(heat => heat.times_entered(entrant)) == event.entrants.count_of(entrant)
   }
@@ -81,6 +82,14 @@ pub fn seed(event: Event, rules: Rules, draw: Int) -> SeededEvent {
     heats: divided.map(swimmers => give_out_lanes(swimmers, rules.lanes)),
     misses_minimum: divided.any(swimmers => swimmers.size < rules.min_heat),
   }
+}
+
+pub proof fn entry_order_is_ignored(a: Event, b: Event, rules: Rules, draw: Int) {
+  require a.title == b.title, is_permutation(a.entrants, b.entrants)
+
+  claim seed(a, rules, draw) == seed(b, rules, draw)
+
+  ranking.entry_order_is_ignored(a.entrants, b.entrants, a.title, draw)
 }
 
 // Dealing keeps each circle-seeded heat fastest first, which its lanes rely on.

@@ -37,3 +37,122 @@ proof fn nobody_enters_twice(key: Str, all: [Entry]) {
     }
   }
 }
+
+proof fn same_entries(a: [Entry], b: [Entry]) {
+  require are_reordered(a, b)
+
+  claim every x in a { b.any(y => y.event == x.event and y.entrant == x.entrant) } by {
+    prove a.map(without_line).has(without_line(x))
+    prove b.map(without_line).has(without_line(x))
+  }
+
+  permutation_has_same_items(a.map(without_line), b.map(without_line))
+}
+
+proof fn titles_carry_over(a: [Entry], b: [Entry], first: [Event], second: [Event]) {
+  require are_reordered(a, b), are_events_of(first, a), are_events_of(second, b)
+
+  claim every event in first { second.any(other => other.title == event.title) } by {
+    prove b.any(entry => entry.event == event.title)
+    prove second.any(other => names.key(other.title) == names.key(event.title))
+    prove every other in second {
+      if names.key(other.title) == names.key(event.title) { other.title == event.title }
+    } by {
+      prove a.any(entry => entry.event == other.title)
+      prove event.title <= other.title
+      prove other.title <= event.title
+    }
+  }
+
+  same_entries(a, b)
+  same_entries(b, a)
+}
+
+proof fn same_titles(a: [Entry], b: [Entry], first: [Event], second: [Event]) {
+  require are_reordered(a, b), are_events_of(first, a), are_events_of(second, b)
+
+  claim first.map(event => event.title) == second.map(event => event.title)
+
+  titles_carry_over(a, b, first, second)
+  titles_carry_over(b, a, second, first)
+  titles_ascend(first, a)
+  titles_ascend(second, b)
+  same_members_sorted(
+    first.map(event => event.title),
+    second.map(event => event.title),
+    (x, y) => is_printed_before(x, y),
+  )
+}
+
+proof fn titles_ascend(events: [Event], all: [Entry]) {
+  require are_events_of(events, all)
+
+  claim events.map(event => event.title).strictly_sorted((x, y) => is_printed_before(x, y))
+
+  prove every j in 0..events.size {
+    every i in 0..j {
+      is_printed_before(events[i].title, events[j].title)
+        and not is_printed_before(events[j].title, events[i].title)
+    }
+  } by {
+    prove events[i].title != events[j].title
+    only_equal_titles_tie(events[i].title, events[j].title)
+  }
+}
+
+proof fn only_equal_titles_tie(a: Str, b: Str) {
+  claim is_printed_before(a, b) or is_printed_before(b, a) or a == b
+}
+
+proof fn same_entrants(key: Str, a: [Entry], b: [Entry]) {
+  require are_reordered(a, b), has_keys(a), has_keys(b)
+
+  claim is_permutation(entered_in(key, a), entered_in(key, b))
+
+  spec xs = a.map(without_line)
+  spec ys = b.map(without_line)
+  lines_are_ignored(key, a)
+  lines_are_ignored(key, b)
+  permutation_filter(xs, ys, entry => names.key(entry.event) == key)
+  permutation_map(
+    xs.filter(entry => names.key(entry.event) == key),
+    ys.filter(entry => names.key(entry.event) == key),
+    entry => entry.entrant,
+  )
+}
+
+proof fn lines_are_ignored(key: Str, all: [Entry]) {
+  require has_keys(all)
+
+  claim entered_in(key, all.map(without_line)) == entered_in(key, all)
+
+  if all.last() is some(last) {
+    spec earlier = all[..all.size - 1]
+    lines_are_ignored(key, earlier)
+    prove all == earlier + [last]
+    prove all.map(without_line) == earlier.map(without_line) + [without_line(last)]
+  }
+}
+
+proof fn same_seeding(
+  a: [Entry],
+  b: [Entry],
+  first: [Event],
+  second: [Event],
+  rules: Rules,
+  draw: Int,
+) {
+  require are_reordered(a, b), are_events_of(first, a), are_events_of(second, b)
+
+  claim seed(first, rules, draw) == seed(second, rules, draw) by {
+    same_titles(a, b, first, second)
+    prove first.size == second.size
+    prove every at in 0..first.size {
+      seed(first, rules, draw)[at] == seed(second, rules, draw)[at]
+    } by {
+      prove first[at].title == second[at].title
+      same_entrants(names.key(first[at].title), a, b)
+      seeding.entry_order_is_ignored(first[at], second[at], rules, draw)
+    }
+  }
+}
