@@ -13,7 +13,7 @@ pub data Heat { starts: List<Start> }
 // Its heats are in the order that they swim.
 pub data SeededEvent { title: Text, heats: List<Heat>, misses_minimum: Bool }
 
-spec fn Heat.times_entered(self, entrant: Entrant) -> Int {
+pub spec fn Heat.times_entered(self, entrant: Entrant) -> Int {
   @starts.count(start => start.entrant == entrant)
 }
 

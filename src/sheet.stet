@@ -1,7 +1,8 @@
 // Lays out the heat sheet as plain text.
 import unicode
 import ./heats { Rules }
-import ./seeding { SeededEvent }
+import ./ranking { Entrant }
+import ./seeding { Event, Heat, SeededEvent, Start }
 import ./times
 
 // The heading gives the settings, so that anyone with the entries can make the same sheet.
@@ -14,7 +15,7 @@ pub fn format(events: [SeededEvent], rules: Rules, draw: Int) -> Text {
   for event in events {
     sheet += "\n{event.title}\n{"=".repeat(unicode.display_width(event.title))}\n"
     if event.misses_minimum { sheet += "Note: {describe_shortfall(event, rules)}.\n" }
-    sheet += format_heats(event)
+    sheet += format_rows(swimmer_rows(event.heats))
   }
 
   sheet
@@ -27,12 +28,46 @@ pub fn describe_shortfall(event: SeededEvent, rules: Rules) -> Text {
   "a minimum heat size of {rules.min_heat} is impossible with {entrants} in {heats}"
 }
 
+// A swimmer's place on the sheet. Heats are numbered from 1.
+spec data Slot { heat: Int, lane: Int, entrant: Entrant }
+
+// Every start of the heats, in the order that they swim.
+spec fn lineup(heats: [Heat]) -> [Slot] {
+  last = heats.last() else return []
+  lineup(heats[..heats.size - 1]) + slots(heats.size, last.starts)
+}
+
+spec fn slots(heat: Int, starts: [Start]) -> [Slot] {
+  starts.map(start => Slot { heat, lane: start.lane, entrant: start.entrant })
+}
+
+spec fn shows(row: [Text], slot: Slot) -> Bool {
+  row.size == 5
+    and row[0] == signed_decimal(slot.heat)
+    and row[1] == signed_decimal(slot.lane)
+    and row[2] == slot.entrant.name
+    and row[3] == slot.entrant.team
+    and row[4] == times.format(slot.entrant.time)
+}
+
+// True if, blank rows aside, there's one row for each slot, in order, and no others.
+spec fn show_exactly(rows: [List<Text>], wanted: [Slot]) -> Bool {
+  filled = rows.filter(row => row.size > 0)
+  filled.size == wanted.size and every at, slot in wanted { shows(filled[at], slot) }
+}
+
 // Every row has its heat, so that a search for a swimmer's name finds both heat and lane.
-fn format_heats(event: SeededEvent) -> Text {
-  var rows: List<List<Text>> = [["Heat", "Lane", "Name", "Team", "Time"]]
-  for at, heat in event.heats {
+fn swimmer_rows(heats: [Heat]) -> List<List<Text>> {
+  claim show_exactly(result, lineup(heats))
+
+  var rows = List<List<Text>>()
+  for at, heat in heats {
+    invariant show_exactly(rows, lineup(heats[..at]))
+
     if at > 0 { rows.push([]) }
-    for start in heat.starts {
+    for done, start in heat.starts {
+      invariant show_exactly(rows, lineup(heats[..at]) + slots(at + 1, heat.starts[..done]))
+
       entrant = start.entrant
       rows.push([
         "{at + 1}",
@@ -44,5 +79,28 @@ fn format_heats(event: SeededEvent) -> Text {
     }
   }
 
+  rows
+}
+
+fn format_rows(take rows: List<List<Text>>) -> Text {
+  rows.insert(0, ["Heat", "Lane", "Name", "Team", "Time"])
   unicode.format_table(rows, [:right, :right, :left, :left, :right])
+}
+
+// Each of an event's entrants has exactly one row, and nobody else has any.
+pub proof fn everyone_has_one_row(event: Event, rules: Rules, draw: Int, entrant: Entrant) {
+  require ranking.are_different_swimmers(event.entrants)
+
+  spec heats = seeding.seed(event, rules, draw).heats
+  claim show_exactly(swimmer_rows(heats), lineup(heats))
+  claim lineup(heats).count(slot => slot.entrant == entrant)
+    == if event.entrants.has(entrant) { 1 } else { 0 }
+
+  lineup_has_every_start(heats, entrant)
+  prove event.entrants.count_of(entrant) <= 1
+}
+
+proof fn lineup_has_every_start(heats: [Heat], entrant: Entrant) {
+  claim lineup(heats).count(slot => slot.entrant == entrant)
+    == heats.sum(heat => heat.times_entered(entrant))
 }

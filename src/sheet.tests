@@ -1,6 +1,3 @@
-import ./ranking { Entrant }
-import ./seeding { Heat, Start }
-
 fn start(lane: Int, name: Str, team: Str, time: times.Time?) -> Start {
   Start { lane, entrant: Entrant { name, team, time } }
 }
