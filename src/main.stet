@@ -29,6 +29,34 @@ table Outcome | exit_code: u8 {
 fn warn(message: Str) { io.print_error("heats: {message}") }
 
 fn run(options: Options) -> Outcome {
+  claim never uses programs
+  claim never uses files except [files.read]
+
+  // If the entries can't be used, nothing at all is printed.
+  claim if result is :unreadable | :bad_entries { io.printed() == [] }
+
+  spec chosen = Rules {
+    lanes: options.lanes,
+    circle_heats: options.circle,
+    min_heat: options.min_heat,
+  }
+
+  // What's printed is the sheet for the entries that were read and the organizer's settings.
+  claim if result is :printed | :small_heats {
+    any meet.read(entered) returned read {
+      (any io.Reader.read_all(_, _) returned contents { contents == entered })
+        and io.printed()
+          == sheet.format(meet.seed(read, chosen, options.draw), chosen, options.draw).bytes
+        and (result is :small_heats)
+          == meet.seed(read, chosen, options.draw).any(event => event.misses_minimum)
+    }
+  }
+
+  // There's only no sheet if the file can't be read, its entries are refused or printing fails.
+  claim (result is :unreadable) == (io.reader_or_stdin failed _ or io.Reader.read_all failed _)
+  claim (result is :bad_entries) == meet.read failed _
+  claim (result is :output_lost) == io.with_stdout failed _
+
   file = io.reader_or_stdin(options.file.path()).read_all() catch e {
     warn("{e}")
     return :unreadable

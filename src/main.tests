@@ -39,6 +39,19 @@ test "an impossible minimum is reported, and everyone still swims" with scenario
   })
 }
 
+test "each event that misses the minimum gets a note and a warning, and no other" with scenarios {
+  with_tool(() => {
+    input = "event,name,time\n3,Ann,NT\n2,Ann,NT\n2,Bo,NT\n1,Ann,NT\n1,Bo,NT\n1,Cy,NT\n"
+    ran = run_command("- --lanes 2 --min-heat 2 --draw 1", input: input)
+    first = "a minimum heat size of 2 is impossible with 3 entrants in 2 heats"
+    third = "a minimum heat size of 2 is impossible with 1 entrant in 1 heat"
+    expect ran.exit_code == 3
+    expect ran.stderr == "heats: 1: {first}\nheats: 3: {third}\n"
+    expect ran.stdout.lines().filter(line => line.size == 1 or line.starts_with("Note"))
+      == ["1", "=", "Note: {first}.", "2", "=", "3", "=", "Note: {third}."]
+  })
+}
+
 test "bad entries are all listed, and there's no sheet" with scenarios {
   with_tool(() => {
     input = "event,name,time\n50 Free,Ann,NT\n50 Free,Bo,soon\n50 Free,Ann,31.00\n"

@@ -5,21 +5,44 @@ import ./ranking { Entrant }
 import ./seeding { Event, Heat, SeededEvent, Start }
 import ./times
 
-// The heading gives the settings, so that anyone with the entries can make the same sheet.
 pub fn format(events: [SeededEvent], rules: Rules, draw: Int) -> Text {
-  lanes = rules.lanes.with_noun("lane", "lanes")
-  circle = rules.circle_heats.with_noun("heat", "heats")
-  var sheet = "HEAT SHEET\n"
-  sheet += "{lanes}, {circle} circle seeded, minimum heat size {rules.min_heat}, draw {draw}\n"
+  claim result
+    == heading(rules, draw).bytes + events.flat_map(event => format_event(event, rules).bytes)
 
-  for event in events {
-    sheet += "\n{event.title}\n{"=".repeat(unicode.display_width(event.title))}\n"
-    if event.misses_minimum { sheet += "Note: {describe_shortfall(event, rules)}.\n" }
-    sheet += format_rows(swimmer_rows(event.heats))
-  }
-
+  var sheet = heading(rules, draw)
+  for event in events { sheet += format_event(event, rules) }
   sheet
 }
+
+// The heading gives the settings, so that anyone with the entries can make the same sheet.
+fn heading(rules: Rules, draw: Int) -> Text {
+  lanes = rules.lanes.with_noun("lane", "lanes")
+  circle = rules.circle_heats.with_noun("heat", "heats")
+  "HEAT SHEET\n{lanes}, {circle} circle seeded, minimum heat size {rules.min_heat}, draw {draw}\n"
+}
+
+fn format_event(event: SeededEvent, rules: Rules) -> Text {
+  // An event is under its own title, with a note exactly when it misses the minimum.
+  spec top = underlined(event.title).bytes
+  spec body = format_rows(swimmer_rows(event.heats)).bytes
+  claim if event.misses_minimum {
+    result == top + note(event, rules).bytes + body
+  } else {
+    result == top + body
+  }
+
+  var text = underlined(event.title)
+  if event.misses_minimum { text += note(event, rules) }
+  text + format_rows(swimmer_rows(event.heats))
+}
+
+fn underlined(title: Str) -> Text {
+  claim result.starts_with("\n{title}\n")
+
+  "\n{title}\n{"=".repeat(unicode.display_width(title))}\n"
+}
+
+fn note(event: SeededEvent, rules: Rules) -> Text { "Note: {describe_shortfall(event, rules)}.\n" }
 
 // Says why an event misses the minimum heat size.
 pub fn describe_shortfall(event: SeededEvent, rules: Rules) -> Text {
@@ -82,9 +105,14 @@ fn swimmer_rows(heats: [Heat]) -> List<List<Text>> {
   rows
 }
 
+const column_titles: List<Text> = ["Heat", "Lane", "Name", "Team", "Time"]
+const alignments: List<unicode.Align> = [:right, :right, :left, :left, :right]
+
 fn format_rows(take rows: List<List<Text>>) -> Text {
-  rows.insert(0, ["Heat", "Lane", "Name", "Team", "Time"])
-  unicode.format_table(rows, [:right, :right, :left, :left, :right])
+  claim result == unicode.format_table([column_titles] + old rows, alignments)
+
+  rows.insert(0, column_titles)
+  unicode.format_table(rows, alignments)
 }
 
 // Each of an event's entrants has exactly one row, and nobody else has any.
