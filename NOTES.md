@@ -29,6 +29,8 @@
   thousandths, a decimal comma and a course letter, as in `28.50Y`.
 - Every row has to have as many cells as the header. Rows whose cells are all blank are skipped.
 - A line break or a control character in an event, a name, a team or a time is refused.
+- Stray quotes in an ignored column could hide other swimmers' rows. So a cell there is refused if it
+  has both a line break and as many separators as a row has.
 - A file with no entries is refused. After a bad header, a misplaced quote or text that isn't UTF-8,
   later problems aren't looked for.
 - An event that's spelled several ways is printed with the spelling that sorts first, which puts

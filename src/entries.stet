@@ -30,13 +30,15 @@ pub fn read(file: [u8]) -> Contents {
 
 fn read_into(edit contents: Contents, file: [u8]) {
   text = decode(file)
-  var reader = csv.reader(text, csv.guess_separator(text))
+  separator = csv.guess_separator(text)
+  var reader = csv.reader(text, separator)
   if not next_row(edit reader) { fail Problem { line: 1, message: "the file is empty" } }
   header_line = reader.line
   columns = find_columns(reader.row, header_line)
+  refuse_hidden_rows(reader.row, separator, header_line)
 
   while next_row(edit reader) {
-    entry = read_entry(reader.row, columns, reader.line) catch problem {
+    entry = read_entry(reader.row, columns, separator, reader.line) catch problem {
       contents.problems.push(problem)
       continue
     }
@@ -79,7 +81,7 @@ fn find_columns(header: [Text], line: Int) -> Columns {
   Columns { event, name, team: keys.find("team"), time, count: header.size }
 }
 
-fn read_entry(row: [Text], columns: Columns, line: Int) -> Entry {
+fn read_entry(row: [Text], columns: Columns, separator: csv.Separator, line: Int) -> Entry {
   if row.size != columns.count {
     cells = row.size.with_noun("cell", "cells")
     fail Problem { line, message: "the row has {cells}, but the header has {columns.count}" }
@@ -89,6 +91,7 @@ fn read_entry(row: [Text], columns: Columns, line: Int) -> Entry {
   name = read_cell(row[columns.name], "name", line)
   team = if columns.team is some(at) { read_cell(row[at], "team", line) } else { "" }
   typed_time = read_cell(row[columns.time], "time", line)
+  refuse_hidden_rows(row, separator, line)
 
   if names.key(event).is_empty() { fail Problem { line, message: "the event is blank" } }
   if names.key(name).is_empty() { fail Problem { line, message: "the name is blank" } }
@@ -107,4 +110,15 @@ fn read_cell(cell: Str, column: Str, line: Int) -> Text {
   }
 
   names.tidy(cell)
+}
+
+// Two stray quotes in one column, such as ditto marks, make one cell of all that's between them.
+// That leaves a row of the right length, with a line break and a row's separators in that cell.
+fn refuse_hidden_rows(row: [Text], separator: csv.Separator, line: Int) {
+  for cell in row {
+    if cell.has('\n') and cell.bytes.count(byte => byte == separator) >= row.size - 1 {
+      message = "the quotes here hide other rows; remove them, or the line breaks between them"
+      fail Problem { line, message }
+    }
+  }
 }

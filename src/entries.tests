@@ -46,6 +46,22 @@ test "stray quotes can't swallow a swimmer" {
     == ["2: a quote isn't closed"]
 }
 
+test "stray quotes can't swallow a swimmer in a column that's ignored" {
+  swallowed = "the quotes here hide other rows; remove them, or the line breaks between them"
+  ditto_marks = "event,name,time,notes\n50 Free,Ann,NT,\"\n50 Free,Bo,NT,\"\n50 Free,Cy,NT,\n"
+  expect problems(ditto_marks.replace(",", each(",", ";", "\t"))) == ["2: {swallowed}"]
+  expect problems("notes,event,name,time\n\",50 Free,Ann,NT\n\",50 Free,Bo,NT\n")
+    == ["2: {swallowed}"]
+  expect problems("event,name,time,\"notes\n50 Free,Ann,NT,6'2\"\n50 Free,Bo,NT,\n")
+    == ["1: {swallowed}"]
+}
+
+test "an ignored column may have line breaks or commas that can't be another row" {
+  note = each("Deaf,\nneeds a strobe, please", "a, b, c, d, e")
+  expect read("event,name,time,notes\n50 Free,Ann,NT,\"{note}\"\n")
+    == Contents { entries: [entry(2, "Ann", "", none)] }
+}
+
 test "a file that can't be used at all is reported" {
   expect problems(each("", "\n\n")) == ["1: the file is empty"]
   expect problems(header) == ["1: there are no entries after the header"]
