@@ -30,7 +30,7 @@ pub fn read(file: [u8]) -> Contents {
 
 fn read_into(edit contents: Contents, file: [u8]) {
   text = decode(file)
-  separator = csv.guess_separator(text)
+  separator = find_separator(text)
   var reader = csv.reader(text, separator)
   if not next_row(edit reader) { fail Problem { line: 1, message: "the file is empty" } }
   header_line = reader.line
@@ -57,6 +57,22 @@ fn decode(file: [u8]) -> Str {
       else panic("text that isn't UTF-8 has a line that isn't")
     fail Problem { line: at + 1, message: "this isn't UTF-8 text; save the file as CSV UTF-8" }
   }
+}
+
+const separators: List<csv.Separator> = [',', ';', '\t', '|']
+
+// A guess from the first few rows would depend on the order of the entries. It's only used to say
+// what's wrong with a header that no separator makes sense of.
+fn find_separator(text: Str) -> csv.Separator {
+  separators.first_where(separator => has_header(text, separator)) else csv.guess_separator(text)
+}
+
+fn has_header(text: Str, separator: csv.Separator) -> Bool {
+  var reader = csv.reader(text, separator)
+  has_row = next_row(edit reader) catch _ { return false }
+  if not has_row { return false }
+  _ = find_columns(reader.row, reader.line) catch _ { return false }
+  true
 }
 
 // Skips the rows of empty cells that spreadsheets leave behind.

@@ -15,8 +15,16 @@ test "each row is an entry" {
 
 test "a spreadsheet's export is read, with any columns in any order and no team" {
   file = "\u{feff}Time,Age, NAME ,Event\r\n,,,\r\n\r\n28.5,12,Ann,50 Free\r\n,,,\r\n"
-  expect read(file.replace(",", each(",", ";", "\t")))
+  expect read(file.replace(",", each(",", ";", "\t", "|")))
     == Contents { entries: [entry(4, "Ann", "", 2850)] }
+}
+
+test "the header alone decides the separator, so the order of the rows can't" {
+  rows = List.filled_by(30, at => "50 Free;Lee, Ann {at};NT;") + ["50 Free;Bo;NT;"]
+  ordered = each(rows, rows.reversed())
+  contents = read("event;name;time;paid (cash, card, check, bank, owed)\n{ordered.join("\n")}")
+  expect contents.problems == []
+  expect contents.entries.size == 31
 }
 
 test "every bad row is reported, with its line" {
