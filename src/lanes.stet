@@ -23,3 +23,18 @@ pub proof fn faster_is_nearer_the_center(faster: Int, slower: Int, lane_count: L
   claim off_center(lane_for(faster, lane_count), lane_count)
     <= off_center(lane_for(slower, lane_count), lane_count)
 }
+
+// Each lane that's nearer the center than a swimmer's has gone to an earlier seed.
+pub proof fn no_better_lane_is_skipped(seed: Int, lane: Int, lane_count: LaneCount) {
+  require 0 <= seed < lane_count
+  require off_center(lane, lane_count) < off_center(lane_for(seed, lane_count), lane_count)
+
+  claim 0 <= seed_for(lane, lane_count) < seed
+    and lane_for(seed_for(lane, lane_count), lane_count) == lane
+}
+
+// The seed that gets this lane.
+pub spec fn seed_for(lane: Int, lane_count: Int) -> Int {
+  center = lane_count.ceil_div(2)
+  if lane <= center { 2 * (center - lane) } else { 2 * (lane - center) - 1 }
+}

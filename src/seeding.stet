@@ -34,6 +34,17 @@ spec fn Heat.has_fastest_in_center(self, lane_count: Int) -> Bool {
   }
 }
 
+// True if nobody is further from the center than an empty lane.
+spec fn Heat.fills_from_center(self, lane_count: Int) -> Bool {
+  every start in @starts {
+    every lane in 1..=lane_count {
+      if off_center(lane, lane_count) < off_center(start.lane, lane_count) {
+        @starts.any(other => other.lane == lane)
+      }
+    }
+  }
+}
+
 spec fn Heat.has_nobody_faster_than(self, other: Heat) -> Bool {
   every a in @starts {
     every b in other.starts { not is_faster(a.entrant, b.entrant) }
@@ -48,6 +59,7 @@ pub fn seed(event: Event, rules: Rules, draw: Int) -> SeededEvent {
 
   claim every heat in result.heats { heat.fits_pool(rules.lanes) }
   claim every heat in result.heats { heat.has_fastest_in_center(rules.lanes) }
+  claim every heat in result.heats { heat.fills_from_center(rules.lanes) }
 
   // The heats are those of `divide`, in the same order, so its claims hold for them too.
   spec planned = heats.divide(ranking.rank(event.entrants, event.title, draw), rules)
@@ -151,11 +163,23 @@ fn give_out_lanes(swimmers: [Entrant], lane_count: LaneCount) -> Heat {
   claim every entrant: Entrant { result.times_entered(entrant) == swimmers.count_of(entrant) }
   claim every start in result.starts { swimmers.has(start.entrant) }
   claim result.fits_pool(lane_count)
+  claim result.fills_from_center(lane_count)
   claim if swimmers.sorted(is_faster) { result.has_fastest_in_center(lane_count) }
 
   var starts = List<Start>()
   for place, entrant in swimmers {
     starts.push(Start { lane: lanes.lane_for(place, lane_count), entrant })
+  }
+
+  prove every place in 0..starts.size {
+    every lane in 1..=lane_count {
+      if off_center(lane, lane_count) < off_center(starts[place].lane, lane_count) {
+        starts.any(other => other.lane == lane)
+      }
+    }
+  } by {
+    lanes.no_better_lane_is_skipped(place, lane, lane_count)
+    prove starts[lanes.seed_for(lane, lane_count)].lane == lane
   }
 
   starts.sort_by(start => start.lane)
