@@ -41,3 +41,39 @@ pub fn format(time: Time?) -> Text {
   decimals = (hundredths % 100).zero_pad(2)
   if minutes == 0 { "{seconds}.{decimals}" } else { "{minutes}:{seconds.zero_pad(2)}.{decimals}" }
 }
+
+// The time on the sheet is the one that the swimmer was seeded by.
+pub proof fn reads_back(time: Time?) {
+  claim parse(format(time)) == time
+
+  if time is some(hundredths) {
+    spec text = format(time)
+    spec minutes = hundredths / 6000
+    spec seconds = hundredths / 100 % 60
+    spec decimals = zero_padded(hundredths % 100, 2)
+    number_reads_back(minutes, 0)
+    number_reads_back(seconds, 0)
+    number_reads_back(seconds, 2)
+    number_reads_back(hundredths % 100, 2)
+    prove decimals.size == 2
+    spec whole = if minutes == 0 {
+      decimal(seconds)
+    } else {
+      decimal(minutes) + [':'] + zero_padded(seconds, 2)
+    }
+
+    prove text.bytes == whole + ['.'] + decimals
+    prove not whole.has('.')
+    prove text.cut('.').0 == whole and text.cut('.').1 is some(rest) and rest == decimals
+    prove parse_decimals(text.cut('.').1 else "0") == hundredths % 100
+    if minutes == 0 {
+      prove whole.size <= 2 and not whole.has(':')
+      prove parse_hundredths(text) == hundredths
+    } else {
+      prove not decimal(minutes).has(':')
+      prove text.cut('.').0.cut(':').0 == decimal(minutes)
+      prove text.cut('.').0.cut(':').1 is some(after) and after == zero_padded(seconds, 2)
+      prove parse_hundredths(text) == hundredths
+    }
+  }
+}
