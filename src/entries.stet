@@ -17,8 +17,14 @@ pub data Contents { entries: List<Entry> = [], problems: List<Problem> = [] }
 data Columns { event: Size, name: Size, team: Size?, time: Size, count: Size }
 
 pub fn read(file: [u8]) -> Contents {
+  // A file that isn't read to its end has a problem.
+  claim if result.problems.is_empty() { read_into returned _ }
+
   var contents = Contents {}
-  read_into(edit contents, file) catch e {
+  {
+    text = decode(file)
+    read_into(edit contents, text, find_separator(text))
+  } catch e {
     contents.problems.push(match e {
       Problem(problem) => problem
       csv.ParseError(error) => Problem { line: error.line, message: "{error.kind.message()}" }
@@ -28,9 +34,15 @@ pub fn read(file: [u8]) -> Contents {
   contents
 }
 
-fn read_into(edit contents: Contents, file: [u8]) {
-  text = decode(file)
-  separator = find_separator(text)
+fn read_into(edit contents: Contents, text: Str, separator: csv.Separator) {
+  require contents == Contents {}
+
+  // It reads to the end, and each row after the header gives one entry or one problem.
+  claim if succeeds { last next_row returned false }
+  claim if succeeds {
+    contents.entries.size + contents.problems.size == next_row.calls.size - 2
+  }
+
   var reader = csv.reader(text, separator)
   if not next_row(edit reader) { fail Problem { line: 1, message: "the file is empty" } }
   header_line = reader.line
@@ -38,6 +50,8 @@ fn read_into(edit contents: Contents, file: [u8]) {
   refuse_hidden_rows(reader.row, separator, header_line)
 
   while next_row(edit reader) {
+    invariant contents.entries.size + contents.problems.size == next_row.calls.size - 1
+
     entry = read_entry(reader.row, columns, separator, reader.line) catch problem {
       contents.problems.push(problem)
       continue
@@ -85,6 +99,13 @@ fn next_row(edit reader: csv.Reader) -> Bool {
 }
 
 fn find_columns(header: [Text], line: Int) -> Columns {
+  claim if succeeds {
+    names.key(header[result.event]) == "event"
+      and names.key(header[result.name]) == "name"
+      and names.key(header[result.time]) == "time"
+      and result.team == header.find_where(title => names.key(title) == "team")
+  }
+
   keys = header.map(title => names.key(title))
   for title in ["event", "name", "team", "time"] {
     if keys.count(key => key == title) > 1 {
@@ -98,6 +119,13 @@ fn find_columns(header: [Text], line: Int) -> Columns {
 }
 
 fn read_entry(row: [Text], columns: Columns, separator: csv.Separator, line: Int) -> Entry {
+  claim if succeeds {
+    result.event == names.tidy(row[columns.event])
+      and result.entrant.name == names.tidy(row[columns.name])
+      and result.entrant.team == (if columns.team is some(at) { names.tidy(row[at]) } else { "" })
+      and result.entrant.time == times.parse(names.tidy(row[columns.time]))
+  }
+
   if row.size != columns.count {
     cells = row.size.with_noun("cell", "cells")
     fail Problem { line, message: "the row has {cells}, but the header has {columns.count}" }
