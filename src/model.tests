@@ -79,7 +79,31 @@ table Pace | text: Str {
   untimed  | "NT"
 }
 
-data Swimmer { race: Race, name: Text, pace: Pace }
+// Ways to write a name, a team or an event, none of which may change the seeding.
+type Spelling = plain | capitals | spaced | hidden_char
+
+// Returns what the sheet should show for `word`, which is in small letters.
+fn Spelling.shown(self, word: Str) -> Text {
+  match self {
+    :plain | :spaced => word
+    :capitals => word.upper_ascii()
+    :hidden_char => "{word[..1]}\u{200b}{word[1..]}"
+  }
+}
+
+fn Spelling.typed(self, word: Str) -> Text {
+  if self is :spaced { " {word.replace(" ", " \u{a0}")} " } else { @shown(word) }
+}
+
+data Swimmer {
+  race: Race,
+  name: Text,
+  team: Text,
+  pace: Pace,
+  race_spelling: Spelling,
+  name_spelling: Spelling,
+  team_spelling: Spelling,
+}
 
 // Returns the words of each line that the sheet should have below its heading.
 fn model_sheet(swimmers: [Swimmer], rules: Rules, draw: Int) -> List<Text> {
@@ -90,20 +114,23 @@ fn model_sheet(swimmers: [Swimmer], rules: Rules, draw: Int) -> List<Text> {
       .sorted_by(
         swimmer => (
           Int(swimmer.pace),
-          codec.hex(sha256.sha256("{draw}\n{race.title}\n{swimmer.name}\neels")),
+          codec.hex(sha256.sha256("{draw}\n{race.title}\n{swimmer.name}\n{swimmer.team}")),
         )
       )
     if ranked.is_empty() { continue }
 
     model = model_heats(ranked.size, rules)
-    lines.push(race.title)
+    lines.push(ranked.map(swimmer => swimmer.race_spelling.shown(race.title)).sorted()[0])
     if model.any(heat => heat.size < rules.min_heat) { lines.push("Note") }
     lines.push("Heat Lane Name Team Time")
     for at, heat in model {
       for lane in 1..=rules.lanes {
         place = model_lanes(rules.lanes).find(lane) else panic("every lane is in the order")
         rank = heat.get(place) else continue
-        lines.push("{at + 1} {lane} {ranked[rank].name} eels {ranked[rank].pace.text}")
+        swimmer = ranked[rank]
+        name = swimmer.name_spelling.shown(swimmer.name)
+        team = swimmer.team_spelling.shown(swimmer.team)
+        lines.push("{at + 1} {lane} {name} {team} {swimmer.pace.text}")
       }
     }
   }
@@ -112,7 +139,12 @@ fn model_sheet(swimmers: [Swimmer], rules: Rules, draw: Int) -> List<Text> {
 }
 
 fn real_sheet(swimmers: [Swimmer], rules: Rules, draw: Int) -> Text {
-  rows = swimmers.map(swimmer => "{swimmer.race.title},{swimmer.name},eels,{swimmer.pace.text}")
+  rows = swimmers.map(swimmer => {
+    race = swimmer.race_spelling.typed(swimmer.race.title)
+    name = swimmer.name_spelling.typed(swimmer.name)
+    "{race},{name},{swimmer.team_spelling.typed(swimmer.team)},{swimmer.pace.text}"
+  })
+
   events = meet.read("event,name,team,time\n{rows.join("\n")}")
   sheet.format(meet.seed(events, rules, draw), rules, draw)
 }
@@ -126,7 +158,7 @@ fn without_layout(text: Str) -> List<Text> {
 type Entered = Int where 1 <= it <= 80
 type Small = Int where 1 <= it <= 10
 
-test "the sheet is the model's, whatever the order of the entries" (
+test "the sheet is the model's, whatever the order and spelling of the entries" (
   count: Entered,
   lanes: Small,
   circle: Small,
@@ -137,8 +169,12 @@ test "the sheet is the model's, whatever the order of the entries" (
   var rng = random.new(seed)
   var swimmers = List.filled_by(count, at => Swimmer {
     race: Race.all[rng.below(Race.all.size)],
-    name: "swimmer{at}",
+    name: "swimmer {at / 2}",  // Each has a namesake on the other team.
+    team: if at % 2 == 0 { "eels" } else { "sea otters" },
     pace: Pace.all[rng.below(Pace.all.size)],
+    race_spelling: Spelling.all[rng.below(Spelling.all.size)],
+    name_spelling: Spelling.all[rng.below(Spelling.all.size)],
+    team_spelling: Spelling.all[rng.below(Spelling.all.size)],
   })
 
   rules = Rules { lanes, circle_heats: circle - 1, min_heat: min(minimum, lanes) }

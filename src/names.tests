@@ -1,0 +1,30 @@
+// The proofs take `key` on trust, as what makes two spellings one name.
+
+// A soft hyphen, a grapheme joiner, zero-width spaces and joiners, a variation selector and a BOM.
+const invisible: Str = "\u{ad}\u{34f}\u{200b}\u{200c}\u{200d}\u{2060}\u{fe0f}\u{feff}"
+
+test "an invisible character anywhere in a name leaves its key alone" (before: Text, after: Text) {
+  for char in invisible.chars { expect key("{before}{char}{after}") == key(before + after) }
+}
+
+test "the amount and kind of space don't change a key" (first: Text, last: Text) {
+  for gap in ["  ", "\t", "\u{a0}", "\u{3000}", " \u{200b} "] {
+    expect key("{gap}{first}{gap}{last}{gap}") == key("{first} {last}")
+  }
+}
+
+test "a name has the same key in capitals, or once it's tidied" (name: Text) {
+  expect key(name.upper_ascii()) == key(name)
+  expect key(tidy(name)) == key(name)
+}
+
+test "case is ignored beyond ASCII" {
+  expect key("ΟΔΥΣΣΕΥΣ STRASSE Ёж") == key("Οδυσσευς Straße ёЖ")
+}
+
+test "letters, accents, digits, punctuation and where words end all count" {
+  different = [
+    "Jo Ann", "Joann", "Jo-Ann", "Jo Anne", "Jo Änn", "Jo Ann 2", "Ann Jo", "李娜", "李那",
+  ]
+  expect Set.of(different.map(name => key(name))).size == different.size
+}
