@@ -7,6 +7,9 @@ pub fn tidy(name: Str) -> Text { unicode.words(name).join(" ") }
 // Names have the same key if they differ only in case, spacing, invisible characters or how an
 // accent was typed.
 pub fn key(name: Str) -> Text {
+  // Most names are ASCII, which has none of the characters that are removed here.
+  if name.is_ascii() { return unicode.name_key(tidy(name)) }
+
   var visible = ""
   for char in name.chars {
     if not unicode.is_default_ignorable(char) { visible.push_char(char) }

@@ -28,3 +28,8 @@ test "letters, accents, digits, punctuation and where words end all count" {
   ]
   expect Set.of(different.map(name => key(name))).size == different.size
 }
+
+test "an ASCII name has the key that it would get the long way" {
+  name = " Ann{Char(u8(each(0..128)))}Lee"
+  expect key(name) == key("{name}\u{200b}")
+}
