@@ -85,6 +85,7 @@ fn find_repeats(all: [Entry]) -> List<Problem> {
 
   var first_lines = Map<(Text, Text, Text), Int>(), problems = List<Problem>()
   for at, entry in all {
+    // The map has just the swimmers so far, so there's a problem once any of them is repeated.
     invariant problems.is_empty() == has_no_repeats(all[..at])
     invariant every i in 0..at {
       identity(all[i]) returns _ and first_lines.has(identity(all[i]))
@@ -95,8 +96,6 @@ fn find_repeats(all: [Entry]) -> List<Problem> {
     }
 
     key = identity(entry)
-    prove every i in 0..at { is_repeat(entry, all[i]) == (identity(all[i]) == key) }
-    prove first_lines.has(key) == any i in 0..at { is_repeat(entry, all[i]) }
     if first_lines.get(key) is some(first) {
       message = "{entry.entrant.name} is already entered in {entry.event}, on line {first}"
       problems.push(Problem { line: entry.line, message })
@@ -129,6 +128,7 @@ fn group_into_events(all: [Entry]) -> List<Event> {
     if entry.event < event.title { event.title = entry.event }
   }
 
+  // All but the order holds already, and sorting keeps it.
   unsorted = events.values()
   prove has_keys(all)
   prove every entry in all {

@@ -15,6 +15,7 @@ pub spec fn is_same_swimmer(a: Entrant, b: Entrant) -> Bool {
   names.key(a.name) == names.key(b.name) and names.key(a.team) == names.key(b.team)
 }
 
+// True if nobody is in the list twice, under any spelling.
 pub spec fn are_different_swimmers(entrants: [Entrant]) -> Bool {
   every i in 0..entrants.size {
     every j in 0..i { not is_same_swimmer(entrants[i], entrants[j]) }
@@ -110,7 +111,6 @@ pub proof fn ties_are_never_redrawn(
   } by {
     spec key = names.key(event)
     spelling_is_ignored(was[a], was[b], now[x], now[y], key, draw)
-    prove not ranks_ahead(was[b], was[a], key, draw)
     prove ranks_ahead(now[x], now[y], key, draw)
     prove x != y
   }

@@ -66,14 +66,5 @@ pub proof fn reads_back(time: Time?) {
     prove not whole.has('.')
     prove text.cut('.').0 == whole and text.cut('.').1 is some(rest) and rest == decimals
     prove parse_decimals(text.cut('.').1 else "0") == hundredths % 100
-    if minutes == 0 {
-      prove whole.size <= 2 and not whole.has(':')
-      prove parse_hundredths(text) == hundredths
-    } else {
-      prove not decimal(minutes).has(':')
-      prove text.cut('.').0.cut(':').0 == decimal(minutes)
-      prove text.cut('.').0.cut(':').1 is some(after) and after == zero_padded(seconds, 2)
-      prove parse_hundredths(text) == hundredths
-    }
   }
 }

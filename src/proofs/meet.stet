@@ -1,6 +1,7 @@
 // The lemmas behind the claims in meet.stet.
 part of meet
 
+// Sorting needs the order to be consistent.
 proof fn titles_are_ordered(a: Str, b: Str, c: Str) {
   about is_printed_before(a, b), is_printed_before(a, c)
   claim not (is_printed_before(a, b) and is_printed_before(b, a))
@@ -23,7 +24,6 @@ proof fn nobody_enters_twice(key: Str, all: [Entry]) {
   if all.last() is some(last) {
     spec earlier = all[..all.size - 1]
     nobody_enters_twice(key, earlier)
-    prove all == earlier + [last]
     if names.key(last.event) == key {
       prove entered_in(key, all) == entered_in(key, earlier) + [last.entrant]
       prove every entry in earlier { not is_repeat(last, entry) }
@@ -41,14 +41,10 @@ proof fn nobody_enters_twice(key: Str, all: [Entry]) {
 proof fn same_entries(a: [Entry], b: [Entry]) {
   require are_reordered(a, b)
 
-  claim every x in a { b.any(y => y.event == x.event and y.entrant == x.entrant) } by {
-    prove a.map(without_line).has(without_line(x))
-    prove b.map(without_line).has(without_line(x))
-  }
-
-  permutation_has_same_items(a.map(without_line), b.map(without_line))
+  claim every x in a { b.any(y => y.event == x.event and y.entrant == x.entrant) }
 }
 
+// A title is the spelling that sorts first, which is the same in any order.
 proof fn titles_carry_over(a: [Entry], b: [Entry], first: [Event], second: [Event]) {
   require are_reordered(a, b), are_events_of(first, a), are_events_of(second, b)
 
@@ -57,17 +53,13 @@ proof fn titles_carry_over(a: [Entry], b: [Entry], first: [Event], second: [Even
     prove second.any(other => names.key(other.title) == names.key(event.title))
     prove every other in second {
       if names.key(other.title) == names.key(event.title) { other.title == event.title }
-    } by {
-      prove a.any(entry => entry.event == other.title)
-      prove event.title <= other.title
-      prove other.title <= event.title
     }
   }
 
-  same_entries(a, b)
   same_entries(b, a)
 }
 
+// Both lists have the same titles and ascend strictly, so they are equal.
 proof fn same_titles(a: [Entry], b: [Entry], first: [Event], second: [Event]) {
   require are_reordered(a, b), are_events_of(first, a), are_events_of(second, b)
 
@@ -76,7 +68,6 @@ proof fn same_titles(a: [Entry], b: [Entry], first: [Event], second: [Event]) {
   titles_carry_over(a, b, first, second)
   titles_carry_over(b, a, second, first)
   titles_ascend(first, a)
-  titles_ascend(second, b)
   same_members_sorted(
     first.map(event => event.title),
     second.map(event => event.title),
@@ -109,16 +100,8 @@ proof fn same_entrants(key: Str, a: [Entry], b: [Entry]) {
 
   claim is_permutation(entered_in(key, a), entered_in(key, b))
 
-  spec xs = a.map(without_line)
-  spec ys = b.map(without_line)
   lines_are_ignored(key, a)
   lines_are_ignored(key, b)
-  permutation_filter(xs, ys, entry => names.key(entry.event) == key)
-  permutation_map(
-    xs.filter(entry => names.key(entry.event) == key),
-    ys.filter(entry => names.key(entry.event) == key),
-    entry => entry.entrant,
-  )
 }
 
 proof fn lines_are_ignored(key: Str, all: [Entry]) {
@@ -129,7 +112,6 @@ proof fn lines_are_ignored(key: Str, all: [Entry]) {
   if all.last() is some(last) {
     spec earlier = all[..all.size - 1]
     lines_are_ignored(key, earlier)
-    prove all == earlier + [last]
     prove all.map(without_line) == earlier.map(without_line) + [without_line(last)]
   }
 }
@@ -146,7 +128,6 @@ proof fn same_seeding(
 
   claim seed(first, rules, draw) == seed(second, rules, draw) by {
     same_titles(a, b, first, second)
-    prove first.size == second.size
     prove every at in 0..first.size {
       seed(first, rules, draw)[at] == seed(second, rules, draw)[at]
     } by {
