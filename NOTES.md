@@ -10,6 +10,9 @@
   on. That keeps the earlier heats in time order.
 - **Which side of the center comes first?** The usual one: 4 5 3 6 2 7 1 8 in eight lanes, and
   3 4 2 5 1 in five. Lanes are numbered from 1, even in a ten-lane pool.
+- **Are "50 Free" and "50Free" one event?** They're taken to be two, as are the swimmers "Jo Ann" and
+  "Joann". Ignoring spaces altogether would merge "1 50 Free" with "150 Free", and redraw published
+  ties.
 
 ## Rules that must always hold
 1. Every entrant swims exactly once in their event. If an entry can't be read, there is no sheet.
@@ -19,16 +22,19 @@
 4. In a heat, nobody is further from the center than a slower swimmer.
 5. No heat is smaller than the minimum, unless that's impossible, and then the organizer is told.
 6. The same entries and draw number give the same sheet, whatever order the entries are in.
+7. A scratch or a late entry redraws nobody else's tie, and another spelling of the same name, team
+   or event redraws none at all.
 
 ## Other rules
 - An event with fewer heats than are to be circle seeded has all of its heats circle seeded.
 - Swimmers with no time are tied with each other, so the draw orders them too.
 - Names, teams and events are compared without regard to case, spacing or invisible characters.
-  Accents count.
+  Accents count, and so does where one word ends and the next begins.
 - A time that could be a slip for another is refused: `28:50`, `102.45`, `1:2.45` and `0.00`. So are
   thousandths, a decimal comma and a course letter, as in `28.50Y`.
 - Every row has to have as many cells as the header. Rows whose cells are all blank are skipped.
-- A line break or a control character in an event, a name, a team or a time is refused.
+- A line break or a control character in an event, a name, a team or a time is refused. That includes
+  the invisible marks that change the direction of text.
 - Stray quotes in an ignored column could hide other swimmers' rows. So a cell there is refused if it
   has both a line break and as many separators as a row has.
 - A file with no entries is refused. After a bad header, a misplaced quote or text that isn't UTF-8,
