@@ -64,6 +64,16 @@ test "stray quotes can't swallow a swimmer in a column that's ignored" {
     == ["1: {swallowed}"]
 }
 
+test "ditto marks can't swallow a swimmer when a row is short of cells" {
+  swallowed = "the quotes here hide other rows; remove them, or the line breaks between them"
+  file = each(
+    "event,name,time,notes,paid\n50 Free,Ann,28.50,\"\n50 Free,Bo,35.00,\",yes\n",
+    "event,name,team,notes,time\n50 Free,Ann,Eels,\",28.50\n50 Free,Bo,\",35.00\n",
+    "event,name,time,team\n50 Free,Ann,28.50,\"\n50 Free,Bo,\"\n",
+  )
+  expect problems(file) == ["2: {swallowed}"]
+}
+
 test "an ignored column may have line breaks or commas that can't be another row" {
   note = each("Deaf,\nneeds a strobe, please", "a, b, c, d, e")
   expect read("event,name,time,notes\n50 Free,Ann,NT,\"{note}\"\n")
