@@ -1,3 +1,5 @@
+import random
+
 const header = "event,name,team,time\n"
 
 fn problems(file: [u8]) -> List<Text> {
@@ -72,6 +74,47 @@ test "ditto marks can't swallow a swimmer when a row is short of cells" {
     "event,name,time,team\n50 Free,Ann,28.50,\"\n50 Free,Bo,\"\n",
   )
   expect problems(file) == ["2: {swallowed}"]
+}
+
+// Draws a file that has a line for each swimmer, as a person might type it. The columns are in any
+// order, any cell may be a ditto mark, and a row may leave off its last cells.
+fn typed_by_hand(swimmers: Size, edit rng: random.Rng) -> Text {
+  var titles = ["event", "name", "time", "team", "notes", "age", "paid"].list()
+  titles.truncate(3 + rng.below(5))
+  rng.shuffle(edit titles)
+
+  separator = [",", ";", "\t", "|"][rng.below(4)]
+  var lines: List<Text> = [titles.join(separator)]
+  for swimmer in 0..swimmers {
+    var cells = List<Text>()
+    for title in titles {
+      cells.push(match title {
+        "event" => "50 Free"
+        "name" => "Swimmer {swimmer}"
+        "time" => "28.50"
+        else => ["", "x"][rng.below(2)]
+      })
+    }
+
+    if rng.below(2) == 0 { cells.truncate(1 + rng.below(cells.size)) }
+    for _ in 0..rng.below(3) { cells[rng.below(cells.size)] = ["\"", "\" "][rng.below(2)] }
+    lines.push(cells.join(separator))
+  }
+
+  lines.join(["\n", "\r\n"][rng.below(2)])
+}
+
+test "an accepted file has each of its swimmers, wherever its ditto marks are" (seed: Int) {
+  var rng = random.new(seed)
+  for _ in 0..200 {
+    file = typed_by_hand(1 + rng.below(4), edit rng)
+    contents = read(file)
+    if contents.problems.is_empty() {
+      named = file.lines().filter(line => line.contains("Swimmer"))
+      expect contents.entries.size == named.size
+      for at, line in named { expect line.contains(contents.entries[at].entrant.name) }
+    }
+  }
 }
 
 test "an ignored column may have line breaks or commas that can't be another row" {
