@@ -33,10 +33,11 @@
 - A time that could be a slip for another is refused: `28:50`, `102.45`, `1:2.45` and `0.00`. So are
   thousandths, a decimal comma and a course letter, as in `28.50Y`.
 - Every row has to have as many cells as the header. Rows whose cells are all blank are skipped.
-- A line break or a control character in an event, a name, a team or a time is refused. That includes
-  the invisible marks that change the direction of text.
-- Stray quotes in an ignored column could hide other swimmers' rows. So a cell there is refused if it
-  has both a line break and as many separators as a row has.
+- A line break or a control character inside an event, a name, a team or a time is refused. That
+  includes the invisible marks that change the direction of text.
+- Stray quotes could hide other swimmers' rows. So in any column, a cell with a line break is refused
+  if it has as many separators as a row has, or if it begins with a separator or a line break, as it
+  does after a ditto mark (`"`).
 - A file with no entries is refused. After a bad header, a misplaced quote or text that isn't UTF-8,
   later problems aren't looked for.
 - An event that's spelled several ways is printed with the spelling that sorts first, which puts

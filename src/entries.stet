@@ -156,13 +156,20 @@ fn read_cell(cell: Str, column: Str, line: Int) -> Text {
   names.tidy(cell)
 }
 
-// Two stray quotes in one column, such as ditto marks, make one cell of all that's between them.
-// That leaves a row of the right length, with a line break and a row's separators in that cell.
+// Two stray quotes make one cell of all that's between them, and can leave a row of the right
+// length. If the rows were full, that cell has a row's separators. If they weren't, it can only be
+// told from a real note when it opens with a ditto mark, which is a quote that stands alone.
 fn refuse_hidden_rows(row: [Text], separator: csv.Separator, line: Int) {
   for cell in row {
-    if cell.has('\n') and cell.bytes.count(byte => byte == separator) >= row.size - 1 {
+    if not cell.bytes.any(is_line_break) { continue }
+
+    after_quote = cell[cell.skip(0, " ")]
+    is_ditto_mark = after_quote == separator or is_line_break(after_quote)
+    if is_ditto_mark or cell.bytes.count(byte => byte == separator) >= row.size - 1 {
       message = "the quotes here hide other rows; remove them, or the line breaks between them"
       fail Problem { line, message }
     }
   }
 }
+
+fn is_line_break(byte: u8) -> Bool { byte is '\n' | '\r' }

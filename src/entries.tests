@@ -66,12 +66,13 @@ test "stray quotes can't swallow a swimmer in a column that's ignored" {
     == ["1: {swallowed}"]
 }
 
-test "ditto marks can't swallow a swimmer when a row is short of cells" {
+test "ditto marks can't swallow a swimmer when a row is short of cells, or ends in a CR" {
   swallowed = "the quotes here hide other rows; remove them, or the line breaks between them"
   file = each(
     "event,name,time,notes,paid\n50 Free,Ann,28.50,\"\n50 Free,Bo,35.00,\",yes\n",
     "event,name,team,notes,time\n50 Free,Ann,Eels,\",28.50\n50 Free,Bo,\",35.00\n",
     "event,name,time,team\n50 Free,Ann,28.50,\"\n50 Free,Bo,\"\n",
+    "event,name,time,notes\n50 Free,Ann,28.50,\"\r50 Free,Bo,35.00,\"\n",
   )
   expect problems(file) == ["2: {swallowed}"]
 }
@@ -118,7 +119,7 @@ test "an accepted file has each of its swimmers, wherever its ditto marks are" (
 }
 
 test "an ignored column may have line breaks or commas that can't be another row" {
-  note = each("Deaf,\nneeds a strobe, please", "a, b, c, d, e")
+  note = each("Deaf,\nneeds a strobe, please", "a, b, c, d, e", " Deaf\r\n\r\n", ", a")
   expect read("event,name,time,notes\n50 Free,Ann,NT,\"{note}\"\n")
     == Contents { entries: [entry(2, "Ann", "", none)] }
 }
