@@ -45,6 +45,13 @@ spec fn Heat.fills_from_center(self, lane_count: Int) -> Bool {
   }
 }
 
+// True if the first of `ranked` has the best lane, the second the next best, and so on.
+spec fn Heat.has_lanes_by_rank(self, ranked: [Entrant], lane_count: LaneCount) -> Bool {
+  ranked.size <= lane_count and every place, entrant in ranked {
+    @starts.has(Start { lane: lanes.lane_for(place, lane_count), entrant })
+  }
+}
+
 spec fn Heat.has_nobody_faster_than(self, other: Heat) -> Bool {
   every a in @starts {
     every b in other.starts { not is_faster(a.entrant, b.entrant) }
@@ -67,6 +74,9 @@ pub fn seed(event: Event, rules: Rules, draw: Int) -> SeededEvent {
   claim every at, heat in result.heats {
     every entrant: Entrant { heat.times_entered(entrant) == planned[at].count_of(entrant) }
   }
+
+  // Lanes go by rank, so the draw settles a tie for lanes as it does for heats.
+  claim every at, heat in result.heats { heat.has_lanes_by_rank(planned[at], rules.lanes) }
 
   // Outside the circle, nobody swims in an earlier heat than a slower swimmer.
   claim every at in 0..result.heats.size - rules.circle_heats {
@@ -143,6 +153,7 @@ fn give_out_lanes(swimmers: [Entrant], lane_count: LaneCount) -> Heat {
   claim every start in result.starts { swimmers.has(start.entrant) }
   claim result.fits_pool(lane_count)
   claim result.fills_from_center(lane_count)
+  claim result.has_lanes_by_rank(swimmers, lane_count)
   claim if swimmers.sorted(is_faster) { result.has_fastest_in_center(lane_count) }
 
   var starts = List<Start>()
