@@ -16,7 +16,14 @@ pub data Contents { entries: List<Entry> = [], problems: List<Problem> = [] }
 // Where each column is in a row, and how many there are.
 data Columns { event: Size, name: Size, team: Size?, time: Size, count: Size }
 
+// Each entry that `read_entry` has given so far, in order.
+spec fn entries_read() -> [Entry] { read_entry.calls.filter_map(call => call.result) }
+
 pub fn read(file: [u8]) -> Contents {
+  // No entry is lost, added or changed once it's been read, and no bad row is forgotten.
+  claim result.entries == entries_read()
+  claim if read_entry failed _ { not result.problems.is_empty() }
+
   // A file that isn't read to its end has a problem.
   claim if result.problems.is_empty() { read_into returned _ }
 
@@ -43,6 +50,17 @@ fn read_into(edit contents: Contents, text: Str, separator: csv.Separator) {
     contents.entries.size + contents.problems.size == next_row.calls.size - 2
   }
 
+  claim contents.entries == entries_read()
+  claim if read_entry failed _ { not contents.problems.is_empty() }
+
+  // Each entry is read from the latest row, by the header's columns.
+  claim before read_entry(cells, places, _, _) {
+    last find_columns returned found
+      and found == places
+      and last next_row(at) returned true
+      and at.row == cells
+  }
+
   var reader = csv.reader(text, separator)
   if not next_row(edit reader) { fail Problem { line: 1, message: "the file is empty" } }
   header_line = reader.line
@@ -51,6 +69,8 @@ fn read_into(edit contents: Contents, text: Str, separator: csv.Separator) {
 
   while next_row(edit reader) {
     invariant contents.entries.size + contents.problems.size == next_row.calls.size - 1
+    invariant contents.entries == entries_read()
+    invariant if read_entry failed _ { not contents.problems.is_empty() }
 
     entry = read_entry(reader.row, columns, separator, reader.line) catch problem {
       contents.problems.push(problem)
