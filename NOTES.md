@@ -13,6 +13,19 @@
 - **Are "50 Free" and "50Free" one event?** They're taken to be two, as are the swimmers "Jo Ann" and
   "Joann". Ignoring spaces altogether would merge "1 50 Free" with "150 Free", and redraw published
   ties.
+- **Should the two apostrophes count as one?** They don't, so "Women's 50 Free" and "Women’s 50 Free"
+  are seeded as two events, and "O'Neil" and "O’Neil" can both swim in one, with no warning. Merging
+  them would redraw published ties for names and events that have the curly one.
+- **Should Turkish capitals match?** ı doesn't match I, nor İ i, so "Kızlar" and "KIZLAR" are two
+  events. Matching them would also make "Sıla" and "Sila" one swimmer, and redraw published ties.
+- **Should a cell ever have a line break?** A note in an ignored column may. So if a note's quote
+  isn't closed, a stray quote in a later row closes it, and one of those rows is short of cells, they
+  can pass for one row, and a swimmer is left out with no warning. Refusing every line break would
+  rule that out, and refuse real notes too.
+- **Is any time too fast to believe?** None above zero is. `1.02`, typed for 1:02.00, is seeded first,
+  and so is the `1` that's left of `1:02.45` in a file that was cut short. A floor would catch those.
+- **Should a ditto mark repeat the cell above?** It doesn't. One that a spreadsheet has saved is read
+  as an event, a name or a team that's called `"`.
 
 ## Rules that must always hold
 1. Every entrant swims exactly once in their event. If an entry can't be read, there is no sheet.
@@ -29,7 +42,7 @@
 - An event with fewer heats than are to be circle seeded has all of its heats circle seeded.
 - Swimmers with no time are tied with each other, so the draw orders them too.
 - Names, teams and events are compared without regard to case, spacing or invisible characters.
-  Accents count, and so does where one word ends and the next begins.
+  Accents and punctuation count, and so does where one word ends and the next begins.
 - A time that could be a slip for another is refused: `28:50`, `102.45`, `1:2.45` and `0.00`. So are
   thousandths, a decimal comma and a course letter, as in `28.50Y`.
 - Every row has to have as many cells as the header. Rows whose cells are all blank are skipped.
