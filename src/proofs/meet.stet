@@ -25,15 +25,9 @@ proof fn nobody_enters_twice(key: Str, all: [Entry]) {
     spec earlier = all[..all.size - 1]
     nobody_enters_twice(key, earlier)
     if names.key(last.event) == key {
-      prove entered_in(key, all) == entered_in(key, earlier) + [last.entrant]
-      prove every entry in earlier { not is_repeat(last, entry) }
       prove every entrant in entered_in(key, earlier) {
         earlier.any(entry => entry.entrant == entrant and names.key(entry.event) == key)
       }
-
-      prove every entrant in entered_in(key, earlier) { not is_same_swimmer(last.entrant, entrant) }
-    } else {
-      prove entered_in(key, all) == entered_in(key, earlier)
     }
   }
 }
@@ -112,7 +106,6 @@ proof fn lines_are_ignored(key: Str, all: [Entry]) {
   if all.last() is some(last) {
     spec earlier = all[..all.size - 1]
     lines_are_ignored(key, earlier)
-    prove all.map(without_line) == earlier.map(without_line) + [without_line(last)]
   }
 }
 
