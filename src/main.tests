@@ -80,6 +80,28 @@ test "a scratch that changes how the event is spelled redraws nobody" with scena
   })
 }
 
+// Expects these rows to be refused with these problems, and no sheet.
+fn expect_bad_entries(rows: [Str], problems: [Str]) {
+  listed = problems.map(problem => "heats: {problem}\n").join("")
+  expect run_command("- --lanes 4 --draw 1 --min-heat 1", input: "{rows.join("\n")}\n")
+    == CommandResult { exit_code: 1, stderr: "{listed}heats: no sheet was printed\n" }
+}
+
+test "a cell with a line break is refused, at the line where its row begins" with scenarios {
+  with_tool(() => {
+    header = "event,name,time,notes"
+    message = "a cell has a line break in it; remove the line break or the stray quote"
+    expect_bad_entries(
+      [header, `50 Free,Ann,28.50,"fast`, `50 Free,Bo,29.10"`, "50 Free,Cy,30.00,"],
+      ["line 2: {message}"],
+    )
+    expect_bad_entries(
+      [header, "50 Free,Ann,28.50,", `50 Free,Bo,29.10,"Deaf`, `needs a strobe"`],
+      ["line 3: {message}"],
+    )
+  })
+}
+
 fn expect_refusal(arguments: Str, message: Str) {
   expect run_command(arguments) == CommandResult { exit_code: 2, stderr: "heats: {message}\n" }
 }
