@@ -118,6 +118,42 @@ test "an accepted file has each of its swimmers, wherever its ditto marks are" (
   }
 }
 
+// Returns the file with a quote in each pair of places where a cell begins or ends.
+fn with_stray_quotes(file: Str) -> List<Text> {
+  edges = List.filled_by(file.size + 1, at => at).filter(at => {
+    [at - 1, at].any(side => (file.get(side) else '\n') is ',' | '\r' | '\n')
+  })
+
+  var files = List<Text>()
+  for count, close in edges {
+    for open in edges[..count] {
+      files.push("{file[..open]}\"{file[open..close]}\"{file[close..]}")
+    }
+  }
+
+  files
+}
+
+test "in an accepted file, each line that isn't blank is one swimmer, wherever two quotes stray" {
+  titles = each(
+    "event,name,time,notes",
+    "notes,event,name,time",
+    "event,name,notes,time",
+    "event,name,time,team",
+  )
+  rows = ["Ann", "Bo", "Cy"].map(name => titles.replace("name", name).replace("time", "28.50"))
+  maybe_short = rows[1].split(',').list().first_items(each(1..=4)).join(",")
+  lines: List<Text> = [titles, rows[0], maybe_short, ",,,", rows[2]]
+
+  for file in with_stray_quotes(lines.join(each("\n", "\r\n"))) {
+    contents = read(file)
+    if contents.problems.is_empty() {
+      expect contents.entries.map(found => "{found.line} {found.entrant.name}")
+        == ["2 Ann", "3 Bo", "5 Cy"]
+    }
+  }
+}
+
 test "an ignored column may have line breaks or commas that can't be another row" {
   note = each("Deaf,\nneeds a strobe, please", "a, b, c, d, e", " Deaf\r\n\r\n", ", a")
   expect read("event,name,time,notes\n50 Free,Ann,NT,\"{note}\"\n")
