@@ -18,10 +18,6 @@
   them would redraw published ties for names and events that have the curly one.
 - **Should Turkish capitals match?** ı doesn't match I, nor İ i, so "Kızlar" and "KIZLAR" are two
   events. Matching them would also make "Sıla" and "Sila" one swimmer, and redraw published ties.
-- **Should a cell ever have a line break?** A note in an ignored column may. So if a note's quote
-  isn't closed, a stray quote in a later row closes it, and one of those rows is short of cells, they
-  can pass for one row, and a swimmer is left out with no warning. Refusing every line break would
-  rule that out, and refuse real notes too.
 - **Is any time too fast to believe?** None above zero is. `1.02`, typed for 1:02.00, is seeded first,
   and so is the `1` that's left of `1:02.45` in a file that was cut short. A floor would catch those.
 - **Should a ditto mark repeat the cell above?** It doesn't. One that a spreadsheet has saved is read
@@ -29,6 +25,7 @@
 
 ## Rules that must always hold
 1. Every entrant swims exactly once in their event. If an entry can't be read, there is no sheet.
+   If a sheet is printed, every line below the header, blank rows aside, is exactly one swimmer on it.
 2. No two swimmers share a lane, and nobody gets a lane that the pool doesn't have.
 3. The fastest are dealt around the last heats, starting with the very last. The rest fill the
    earlier heats in time order, and swimmers with no time rank slowest.
@@ -45,13 +42,11 @@
   Accents and punctuation count, and so does where one word ends and the next begins.
 - A time that could be a slip for another is refused: `28:50`, `102.45`, `1:2.45` and `0.00`. So are
   thousandths, a decimal comma and a course letter, as in `28.50Y`.
-- Every row has to have as many cells as the header. Rows whose cells are all blank are skipped.
-- A line break or a control character inside an event, a name, a team or a time is refused. That
-  includes the invisible marks that change the direction of text.
-- Stray quotes could hide other swimmers' rows. So in any column, a cell with a line break is refused
-  if it has as many separators as a row has, or if it begins with a separator or a line break, as it
-  does after a ditto mark (`"`).
-- A file with no entries is refused. After a bad header, a misplaced quote or text that isn't UTF-8,
-  later problems aren't looked for.
+- Every row has to have as many cells as the header. Rows whose cells are all blank are skipped, even
+  if one of those cells has a line break.
+- A control character inside an event, a name, a team or a time is refused. That includes the
+  invisible marks that change the direction of text.
+- A file with no entries is refused. After a bad header, a misplaced quote, a lone CR outside quotes
+  or text that isn't UTF-8, later problems aren't looked for.
 - An event that's spelled several ways is printed with the spelling that sorts first, which puts
   capitals before small letters.

@@ -54,7 +54,7 @@ fn read_into(edit contents: Contents, text: Str, separator: csv.Separator) {
   claim if read_entry failed _ { not contents.problems.is_empty() }
 
   // Each entry is read from the latest row, by the header's columns.
-  claim before read_entry(cells, places, _, _) {
+  claim before read_entry(cells, places, _) {
     last find_columns returned found
       and found == places
       and last next_row(at) returned true
@@ -64,15 +64,15 @@ fn read_into(edit contents: Contents, text: Str, separator: csv.Separator) {
   var reader = csv.reader(text, separator)
   if not next_row(edit reader) { fail Problem { line: 1, message: "the file is empty" } }
   header_line = reader.line
+  refuse_line_breaks(reader.row, header_line)
   columns = find_columns(reader.row, header_line)
-  refuse_hidden_rows(reader.row, separator, header_line)
 
   while next_row(edit reader) {
     invariant contents.entries.size + contents.problems.size == next_row.calls.size - 1
     invariant contents.entries == entries_read()
     invariant if read_entry failed _ { not contents.problems.is_empty() }
 
-    entry = read_entry(reader.row, columns, separator, reader.line) catch problem {
+    entry = read_entry(reader.row, columns, reader.line) catch problem {
       contents.problems.push(problem)
       continue
     }
@@ -138,7 +138,7 @@ fn find_columns(header: [Text], line: Int) -> Columns {
   Columns { event, name, team: keys.find("team"), time, count: header.size }
 }
 
-fn read_entry(row: [Text], columns: Columns, separator: csv.Separator, line: Int) -> Entry {
+fn read_entry(row: [Text], columns: Columns, line: Int) -> Entry {
   claim if succeeds {
     result.event == names.tidy(row[columns.event])
       and result.entrant.name == names.tidy(row[columns.name])
@@ -146,6 +146,7 @@ fn read_entry(row: [Text], columns: Columns, separator: csv.Separator, line: Int
       and result.entrant.time == times.parse(names.tidy(row[columns.time]))
   }
 
+  refuse_line_breaks(row, line)
   if row.size != columns.count {
     cells = row.size.with_noun("cell", "cells")
     fail Problem { line, message: "the row has {cells}, but the header has {columns.count}" }
@@ -155,7 +156,6 @@ fn read_entry(row: [Text], columns: Columns, separator: csv.Separator, line: Int
   name = read_cell(row[columns.name], "name", line)
   team = if columns.team is some(at) { read_cell(row[at], "team", line) } else { "" }
   typed_time = read_cell(row[columns.time], "time", line)
-  refuse_hidden_rows(row, separator, line)
 
   if names.key(event).is_empty() { fail Problem { line, message: "the event is blank" } }
   if names.key(name).is_empty() { fail Problem { line, message: "the name is blank" } }
@@ -166,8 +166,6 @@ fn read_entry(row: [Text], columns: Columns, separator: csv.Separator, line: Int
   Entry { line, event, entrant: Entrant { name, team, time } }
 }
 
-// A line break isn't tidied into a space, since it can mean that stray quotes have swallowed other
-// swimmers' rows.
 fn read_cell(cell: Str, column: Str, line: Int) -> Text {
   if unicode.trim(cell).chars.any(char => char.is_unsafe_to_print()) {
     fail Problem { line, message: "the {column} has a line break or a control character in it" }
@@ -176,20 +174,11 @@ fn read_cell(cell: Str, column: Str, line: Int) -> Text {
   names.tidy(cell)
 }
 
-// Two stray quotes make one cell of all that's between them, and can leave a row of the right
-// length. If the rows were full, that cell has a row's separators. If they weren't, it can only be
-// told from a real note when it opens with a ditto mark, which is a quote that stands alone.
-fn refuse_hidden_rows(row: [Text], separator: csv.Separator, line: Int) {
-  for cell in row {
-    if not cell.bytes.any(is_line_break) { continue }
-
-    after_quote = cell[cell.skip(0, " ")]
-    is_ditto_mark = after_quote == separator or is_line_break(after_quote)
-    if is_ditto_mark or cell.bytes.count(byte => byte == separator) >= row.size - 1 {
-      message = "the quotes here hide other rows; remove them, or the line breaks between them"
-      fail Problem { line, message }
-    }
+// Two stray quotes make one cell of all that's between them, other swimmers' rows included, and
+// that can't be told from a real note of several lines.
+fn refuse_line_breaks(row: [Text], line: Int) {
+  if row.any(cell => cell.has('\n') or cell.has('\r')) {
+    message = "a cell has a line break in it; remove the line break or the stray quote"
+    fail Problem { line, message }
   }
 }
-
-fn is_line_break(byte: u8) -> Bool { byte is '\n' | '\r' }

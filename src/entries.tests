@@ -1,6 +1,7 @@
 import random
 
 const header = "event,name,team,time\n"
+const line_break = "a cell has a line break in it; remove the line break or the stray quote"
 
 fn problems(file: [u8]) -> List<Text> {
   read(file).problems.map(problem => "{problem.line}: {problem.message}")
@@ -51,30 +52,28 @@ test "every bad row is reported, with its line" {
 
 test "stray quotes can't swallow a swimmer" {
   expect problems("{header}50 Free,\"Ann,Otters,28.50\n50 Free,Bo\",Otters,29.00\n")
-    == ["2: the name has a line break or a control character in it"]
+    == ["2: {line_break}"]
   expect problems("{header}50 Free,\"Ann,Otters,28.50\n50 Free,Bo,Otters,29.00\n")
     == ["2: a quote isn't closed"]
 }
 
 test "stray quotes can't swallow a swimmer in a column that's ignored" {
-  swallowed = "the quotes here hide other rows; remove them, or the line breaks between them"
   ditto_marks = "event,name,time,notes\n50 Free,Ann,NT,\"\n50 Free,Bo,NT,\"\n50 Free,Cy,NT,\n"
-  expect problems(ditto_marks.replace(",", each(",", ";", "\t"))) == ["2: {swallowed}"]
+  expect problems(ditto_marks.replace(",", each(",", ";", "\t"))) == ["2: {line_break}"]
   expect problems("notes,event,name,time\n\",50 Free,Ann,NT\n\",50 Free,Bo,NT\n")
-    == ["2: {swallowed}"]
+    == ["2: {line_break}"]
   expect problems("event,name,time,\"notes\n50 Free,Ann,NT,6'2\"\n50 Free,Bo,NT,\n")
-    == ["1: {swallowed}"]
+    == ["1: {line_break}"]
 }
 
 test "ditto marks can't swallow a swimmer when a row is short of cells, or ends in a CR" {
-  swallowed = "the quotes here hide other rows; remove them, or the line breaks between them"
   file = each(
     "event,name,time,notes,paid\n50 Free,Ann,28.50,\"\n50 Free,Bo,35.00,\",yes\n",
     "event,name,team,notes,time\n50 Free,Ann,Eels,\",28.50\n50 Free,Bo,\",35.00\n",
     "event,name,time,team\n50 Free,Ann,28.50,\"\n50 Free,Bo,\"\n",
     "event,name,time,notes\n50 Free,Ann,28.50,\"\r50 Free,Bo,35.00,\"\n",
   )
-  expect problems(file) == ["2: {swallowed}"]
+  expect problems(file) == ["2: {line_break}"]
 }
 
 // Draws a file that has a line for each swimmer, as a person might type it. The columns are in any
@@ -154,10 +153,37 @@ test "in an accepted file, each line that isn't blank is one swimmer, wherever t
   }
 }
 
-test "an ignored column may have line breaks or commas that can't be another row" {
-  note = each("Deaf,\nneeds a strobe, please", "a, b, c, d, e", " Deaf\r\n\r\n", ", a")
+test "an ignored column may have commas" {
+  note = each("a, b, c, d, e", ", a")
   expect read("event,name,time,notes\n50 Free,Ann,NT,\"{note}\"\n")
     == Contents { entries: [entry(2, "Ann", "", none)] }
+}
+
+test "a real note of several lines is refused" {
+  note = each("Deaf,\nneeds a strobe, please", " Deaf\r\n\r\n", "\n")
+  expect problems("event,name,time,notes\n50 Free,Ann,NT,\"{note}\"\n") == ["2: {line_break}"]
+}
+
+test "a line break is refused anywhere in any cell, in the header too" {
+  var rows = ["event,name,team,time,notes", "50 Free,Ann,Eels,28.50,fast"].map(row => {
+    row.split(',').map(cell => copy cell)
+  })
+
+  row = each(0..2)
+  edit cell = rows[row][each(0..5)]
+  cell.insert(each(0, 2, cell.size), each("\n", "\r", "\r\n"))
+  file = rows.map(cells => "\"{cells.join("\",\"")}\"\n").join("")
+  expect problems(file) == ["{row + 1}: {line_break}"]
+}
+
+test "a line break is reported before the cells that it displaced, and later rows are still read" {
+  expect problems("{header}50 Free,Ann,\"Eels,28.50\n50 Free,Bo,Eels,29.10\"\n,Cy,Eels,NT\n")
+    == ["2: {line_break}", "4: the event is blank"]
+}
+
+test "a row of blank cells is skipped, even if one has a line break" {
+  expect read("{header},\"\n\", ,\n50 Free,Ann,,NT\n")
+    == Contents { entries: [entry(4, "Ann", "", none)] }
 }
 
 test "a file that can't be used at all is reported" {
