@@ -102,6 +102,71 @@ test "a cell with a line break is refused, at the line where its row begins" wit
   })
 }
 
+test "an event is seeded as one, whichever apostrophe or dash was typed" with scenarios {
+  with_tool(() => {
+    input = """
+      event,name,team,time
+      Women’s 11–12 50 Free,Ann,Eels,28.50
+      Women's 11-12 50 Free,Bo,Eels,29.10
+      Women’s 11-12 50 Free,Kim O’Neil,Otters,27.99
+      """
+    expect run_command("- --lanes 4 --draw 1", input: input) == CommandResult {
+      stdout: """
+        HEAT SHEET
+        4 lanes, 3 heats circle seeded, minimum heat size 3, draw 1
+
+        Women's 11-12 50 Free
+        =====================
+        Heat  Lane  Name        Team     Time
+           1     1  Bo          Eels    29.10
+           1     2  Kim O’Neil  Otters  27.99
+           1     3  Ann         Eels    28.50
+
+        """,
+    }
+  })
+}
+
+test "another apostrophe or dash doesn't get a swimmer a second lane" with scenarios {
+  with_tool(() => {
+    expect_bad_entries(
+      [
+        "event,name,team,time",
+        "50 Free,Kim O'Neil,Tri-City,28.50",
+        "50 Free,Kim O’Neil,Tri–City,28.50",
+      ],
+      ["line 3: Kim O’Neil is already entered in 50 Free, on line 2"],
+    )
+  })
+}
+
+test "a tie is drawn as if the plain marks had been typed" with scenarios {
+  with_tool(() => {
+    input = """
+      event,name,team,time
+      50 Free,Kim O’Neil,Eels,NT
+      50 Free,Ann Lee–Park,Eels,NT
+      50 Free,Bo Chen,St Mary’s,NT
+      50 Free,Cy Diaz,Otters,NT
+      """
+    expect run_command("- --lanes 4 --draw 2027 --min-heat 1", input: input) == CommandResult {
+      stdout: """
+        HEAT SHEET
+        4 lanes, 3 heats circle seeded, minimum heat size 1, draw 2027
+
+        50 Free
+        =======
+        Heat  Lane  Name          Team       Time
+           1     1  Cy Diaz       Otters       NT
+           1     2  Bo Chen       St Mary’s    NT
+           1     3  Ann Lee–Park  Eels         NT
+           1     4  Kim O’Neil    Eels         NT
+
+        """,
+    }
+  })
+}
+
 fn expect_refusal(arguments: Str, message: Str) {
   expect run_command(arguments) == CommandResult { exit_code: 2, stderr: "heats: {message}\n" }
 }
