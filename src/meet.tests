@@ -42,3 +42,13 @@ test "titles that differ by a space or a zero are different events, in one order
   expect describe(each(rows.list(), rows.reversed()))
     == ["01 50 Free: Ann", "1 50 Free: Ann", "150 Free: Ann"]
 }
+
+test "events are in the same order whichever apostrophe or dash was typed" {
+  (plain, other) = each(("'", "’"), ("-", "–"))
+
+  // Each pair is in order. Those that differ only by a zero are then ordered as they're spelled.
+  titles = each(["a# 9", "a# 10"], ["a#z", "ab"], ["a# 01", "a# 1"], ["A# 1", "a# 01"])
+  first = titles[0].replace("#", each(plain, other))
+  second = titles[1].replace("#", each(plain, other))
+  expect describe(["{second},Bo,A,NT", "{first},Ann,A,NT"]) == ["{first}: Ann", "{second}: Bo"]
+}

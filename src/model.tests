@@ -67,7 +67,7 @@ test "every small event is divided as the model says" {
 
 // Both tables are in sheet order. They're short, so that events are large and ties are common.
 table Race | title: Str {
-  free     | "9 free"
+  free     | "9 women's 11-12 free"
   fly      | "10 fly"
 }
 
@@ -80,7 +80,7 @@ table Pace | text: Str {
 }
 
 // Ways to write a name, a team or an event, none of which may change the seeding.
-type Spelling = plain | capitals | spaced | hidden_char
+type Spelling = plain | capitals | spaced | hidden_char | curly_apostrophe | en_dash
 
 // Returns what the sheet should show for `word`, which is in small letters.
 fn Spelling.shown(self, word: Str) -> Text {
@@ -88,6 +88,8 @@ fn Spelling.shown(self, word: Str) -> Text {
     :plain | :spaced => word
     :capitals => word.upper_ascii()
     :hidden_char => "{word[..1]}\u{200b}{word[1..]}"
+    :curly_apostrophe => word.replace("'", "’")
+    :en_dash => word.replace("-", "–")
   }
 }
 
@@ -169,8 +171,8 @@ test "the sheet is the model's, whatever the order and spelling of the entries" 
   var rng = random.new(seed)
   var swimmers = List.filled_by(count, at => Swimmer {
     race: Race.all[rng.below(Race.all.size)],
-    name: "swimmer {at / 2}",  // Each has a namesake on the other team.
-    team: if at % 2 == 0 { "eels" } else { "sea otters" },
+    name: "o'neil-lee {at / 2}",  // Each has a namesake on the other team.
+    team: if at % 2 == 0 { "eels" } else { "st mary's sea-otters" },
     pace: Pace.all[rng.below(Pace.all.size)],
     race_spelling: Spelling.all[rng.below(Spelling.all.size)],
     name_spelling: Spelling.all[rng.below(Spelling.all.size)],

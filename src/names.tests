@@ -13,6 +13,28 @@ test "the amount and kind of space don't change a key" (first: Text, last: Text)
   }
 }
 
+const apostrophes: Str = "\u{2018}\u{2019}\u{2bc}"
+const dashes: Str = "\u{2010}\u{2011}\u{2012}\u{2013}\u{2014}\u{2212}"
+
+test "any apostrophe or dash, anywhere, counts as the plain one" (before: Text, after: Text) {
+  for (marks, plain) in [(apostrophes, "'"), (dashes, "-")] {
+    for mark in marks.chars {
+      expect key("{before}{mark}{after}") == key("{before}{plain}{after}")
+      expect sort_key("{before}{mark}{after}") == sort_key("{before}{plain}{after}")
+    }
+  }
+}
+
+// A key that changed would redraw published ties. This range has the marks and their look-alikes.
+test "no other visible character's key is changed" {
+  for code in 0..0x10000 {
+    char = Char.of(u32(code)) else continue
+    if char.is_space() or unicode.is_default_ignorable(char) { continue }
+    if apostrophes.chars.has(char) or dashes.chars.has(char) { continue }
+    expect key("{char}") == unicode.name_key("{char}")
+  }
+}
+
 test "a name has the same key in capitals, or once it's tidied" (name: Text) {
   expect key(name.upper_ascii()) == key(name)
   expect key(tidy(name)) == key(name)
