@@ -1,23 +1,8 @@
 # Notes
 
 ## Open questions about the spec
-- **Should an impossible minimum stop the sheet?** The spec only says that it's reported. Most meets
-  have an event with one or two entrants, so the sheet is still printed, with that event's smallest
-  heat as large as it can be. The event gets a note, standard error a warning, and the exit code is
-  3. A minimum above the lane count can't be met by any event, and is refused outright.
-- **What if filling the first heat leaves the second too small?** The minimum is taken to hold for
-  every heat, so the second is filled the same way, from the slowest of the heats after it, and so
-  on. That keeps the earlier heats in time order.
-- **Which side of the center comes first?** The usual one: 4 5 3 6 2 7 1 8 in eight lanes, and
-  3 4 2 5 1 in five. Lanes are numbered from 1, even in a ten-lane pool.
-- **Are "50 Free" and "50Free" one event?** They're taken to be two, as are the swimmers "Jo Ann" and
-  "Joann". Ignoring spaces altogether would merge "1 50 Free" with "150 Free", and redraw published
-  ties.
-- **Should the two apostrophes count as one?** They don't, so "Women's 50 Free" and "Women’s 50 Free"
-  are seeded as two events, and "O'Neil" and "O’Neil" can both swim in one, with no warning. Merging
-  them would redraw published ties for names and events that have the curly one.
-- **Should Turkish capitals match?** ı doesn't match I, nor İ i, so "Kızlar" and "KIZLAR" are two
-  events. Matching them would also make "Sıla" and "Sila" one swimmer, and redraw published ties.
+- **Is `ŉ` (U+0149) an apostrophe and an n?** It's taken to be a letter of its own, which matches
+  neither `ʼn` nor `'n`. Matching them would redraw its ties, and it isn't one of the listed marks.
 - **Is any time too fast to believe?** None above zero is. `1.02`, typed for 1:02.00, is seeded first,
   and so is the `1` that's left of `1:02.45` in a file that was cut short. A floor would catch those.
 - **Should a ditto mark repeat the cell above?** It doesn't. One that a spreadsheet has saved is read
@@ -34,12 +19,21 @@
 6. The same entries and draw number give the same sheet, whatever order the entries are in.
 7. A scratch or a late entry redraws nobody else's tie, and another spelling of the same name, team
    or event redraws none at all.
+8. Which apostrophe or dash was typed never changes anyone's event, heat or lane.
 
 ## Other rules
+- When a minimum is impossible, that event's smallest heat is as large as it can be.
+- The minimum holds for every heat. If filling the first leaves the second too small, that's filled
+  the same way, from the slowest of the heats after it, and so on.
+- Lanes go 4 5 3 6 2 7 1 8 in eight lanes, and 3 4 2 5 1 in five. They're numbered from 1, even in a
+  ten-lane pool.
 - An event with fewer heats than are to be circle seeded has all of its heats circle seeded.
 - Swimmers with no time are tied with each other, so the draw orders them too.
 - Names, teams and events are compared without regard to case, spacing or invisible characters.
-  Accents and punctuation count, and so does where one word ends and the next begins.
+  Accents and punctuation count, and so does where one word ends and the next begins, so "50 Free"
+  and "50Free" are two events. Turkish ı and İ don't match I and i.
+- In those comparisons, in the order of events and in the draw, U+2018, U+2019 and U+02BC count as the
+  plain apostrophe, and U+2010 to U+2014 and U+2212 as the plain hyphen. Names and teams print as typed.
 - A time that could be a slip for another is refused: `28:50`, `102.45`, `1:2.45` and `0.00`. So are
   thousandths, a decimal comma and a course letter, as in `28.50Y`.
 - Every row has to have as many cells as the header. Rows whose cells are all blank are skipped, even
@@ -49,4 +43,6 @@
 - A file with no entries is refused. After a bad header, a misplaced quote, a lone CR outside quotes
   or text that isn't UTF-8, later problems aren't looked for.
 - An event that's spelled several ways is printed with the spelling that sorts first, which puts
-  capitals before small letters.
+  capitals before small letters, and plain marks before the others.
+- Events that differ only by leading zeros are in the order of their printed titles, taking the marks
+  as plain, so "01 Free" is before "1 Free".

@@ -4,15 +4,28 @@ import unicode
 // Trims the name, and leaves one space between its words.
 pub fn tidy(name: Str) -> Text { unicode.words(name).join(" ") }
 
-// Names have the same key if they differ only in case, spacing, invisible characters or how an
-// accent was typed.
+// Phones and word processors put these in place of the plain apostrophe and hyphen.
+table plain_mark(char: Char) -> Char {
+  '\u{2018}' or '\u{2019}' or '\u{2bc}' => '\''
+  '\u{2010}'..='\u{2014}' or '\u{2212}' => '-'
+  else                                  => char
+}
+
+pub fn with_plain_marks(name: Str) -> Text {
+  var plain = ""
+  for char in name.chars { plain.push_char(plain_mark(char)) }
+  plain
+}
+
+// Names have the same key if they differ only in case, spacing, invisible characters, or how an
+// accent, an apostrophe or a dash was typed.
 pub fn key(name: Str) -> Text {
-  // Most names are ASCII, which has none of the characters that are removed here.
+  // Most names are ASCII, which has none of the characters that are removed or replaced here.
   if name.is_ascii() { return unicode.name_key(tidy(name)) }
 
   var visible = ""
   for char in name.chars {
-    if not unicode.is_default_ignorable(char) { visible.push_char(char) }
+    if not unicode.is_default_ignorable(char) { visible.push_char(plain_mark(char)) }
   }
 
   unicode.name_key(tidy(visible))
