@@ -167,6 +167,21 @@ test "a tie is drawn as if the plain marks had been typed" with scenarios {
   })
 }
 
+test "a time under 8.00 seconds is refused as too fast" with scenarios {
+  with_tool(() => {
+    too_fast = "is too fast, at under 8.00 seconds; write minutes as in 1:02.00, or NT for no time"
+    expect_bad_entries(
+      [
+        "event,name,team,time",
+        "100 Free,Ann,Eels,58.50",
+        "100 Free,Bo,Eels,1.02",
+        "25 Free,Cy,Eels,0:07.99",
+      ],
+      ["line 3: \"1.02\" {too_fast}", "line 4: \"0:07.99\" {too_fast}"],
+    )
+  })
+}
+
 fn expect_refusal(arguments: Str, message: Str) {
   expect run_command(arguments) == CommandResult { exit_code: 2, stderr: "heats: {message}\n" }
 }
