@@ -7,6 +7,9 @@ pub data NotATime {}
 
 // Reads a time such as 28.50 or 1:02.45. Returns none for NT or a blank, which mean no time.
 pub fn parse(text: Str) -> Time? {
+  // However it's written, no time under 8.00 seconds is accepted.
+  claim if succeeds and result is some(time) { time >= 800 }
+
   if text.is_empty() or text.equals_no_case_ascii("NT") { return none }
   hundredths = parse_hundredths(text) else fail NotATime {}
   time = Time.of(hundredths) else fail NotATime {}
