@@ -3,8 +3,6 @@
 ## Open questions about the spec
 - **Is `ŉ` (U+0149) an apostrophe and an n?** It's taken to be a letter of its own, which matches
   neither `ʼn` nor `'n`. Matching them would redraw its ties, and it isn't one of the listed marks.
-- **Is any time too fast to believe?** None above zero is. `1.02`, typed for 1:02.00, is seeded first,
-  and so is the `1` that's left of `1:02.45` in a file that was cut short. A floor would catch those.
 - **Should a ditto mark repeat the cell above?** It doesn't. One that a spreadsheet has saved is read
   as an event, a name or a team that's called `"`.
 
@@ -34,8 +32,8 @@
   and "50Free" are two events. Turkish ı and İ don't match I and i.
 - In those comparisons, in the order of events and in the draw, U+2018, U+2019 and U+02BC count as the
   plain apostrophe, and U+2010 to U+2014 and U+2212 as the plain hyphen. Names and teams print as typed.
-- A time that could be a slip for another is refused: `28:50`, `102.45`, `1:2.45` and `0.00`. So are
-  thousandths, a decimal comma and a course letter, as in `28.50Y`.
+- A time that could be a slip for another is refused: `28:50`, `102.45` and `1:2.45`. So are
+  thousandths, a decimal comma and a course letter, as in `28.50Y`. `0.00` is refused as too fast.
 - Every row has to have as many cells as the header. Rows whose cells are all blank are skipped, even
   if one of those cells has a line break.
 - A control character inside an event, a name, a team or a time is refused. That includes the

@@ -159,8 +159,14 @@ fn read_entry(row: [Text], columns: Columns, line: Int) -> Entry {
 
   if names.key(event).is_empty() { fail Problem { line, message: "the event is blank" } }
   if names.key(name).is_empty() { fail Problem { line, message: "the name is blank" } }
-  time = times.parse(typed_time) catch _ {
-    fail Problem { line, message: "\"{typed_time}\" isn't a time; write 28.50, 1:02.45 or NT" }
+  time = times.parse(typed_time) catch e {
+    fault = match e {
+      times.NotATime(_) => "isn't a time; write 28.50, 1:02.45 or NT"
+      times.TooFast(_) =>
+        "is too fast, at under 8.00 seconds; write minutes as in 1:02.00, or NT for no time"
+    }
+
+    fail Problem { line, message: "\"{typed_time}\" {fault}" }
   }
 
   Entry { line, event, entrant: Entrant { name, team, time } }

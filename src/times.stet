@@ -1,9 +1,10 @@
 // Reads and writes entry times.
 
-// A time in hundredths of a second.
-pub type Time = Int where it > 0
+// A time in hundredths of a second. One under 8.00 seconds is a slip, such as 1.02 for 1:02.00.
+pub type Time = Int where it >= 800
 
 pub data NotATime {}
+pub data TooFast {}
 
 // Reads a time such as 28.50 or 1:02.45. Returns none for NT or a blank, which mean no time.
 pub fn parse(text: Str) -> Time? {
@@ -12,7 +13,7 @@ pub fn parse(text: Str) -> Time? {
 
   if text.is_empty() or text.equals_no_case_ascii("NT") { return none }
   hundredths = parse_hundredths(text) else fail NotATime {}
-  time = Time.of(hundredths) else fail NotATime {}
+  time = Time.of(hundredths) else fail TooFast {}
   time
 }
 

@@ -16,10 +16,16 @@ test "a spreadsheet may drop trailing zeros" {
 test "NT or a blank is no time" { expect parse(each("NT", "nt", "")) is none }
 
 test "what could be a slip for another time is refused" {
-  expect parse(
-    each("28:50", "102.45", "2850", "1:2.45", "1:60.00", "1.02.45", "0", "0:00.00")
-  ) fails NotATime {}
+  expect parse(each("28:50", "102.45", "2850", "1:2.45", "1:60.00", "1.02.45")) fails NotATime {}
 }
+
+test "a time under 8.00 seconds is too fast, however it's written" {
+  expect parse(
+    each("7.99", "07.99", "7.9", "7", "0:07.99", "00:07.9", "1.02", "0", "0:00.00")
+  ) fails TooFast {}
+}
+
+test "8.00 seconds is accepted" { expect parse(each("8.00", "8", "08.0", "0:08.00")) == 800 }
 
 test "what isn't a time is refused" {
   expect parse(
