@@ -182,6 +182,15 @@ test "a time under 8.00 seconds is refused as too fast" with scenarios {
   })
 }
 
+test "a ditto mark that a spreadsheet saved isn't an event" with scenarios {
+  with_tool(() => {
+    expect_bad_entries(
+      ["event,name,team,time", "100 Free,Ann,Eels,58.50", `"""",Bo,Eels,59.02`],
+      ["line 3: the event is only quote marks; write the cell out in full"],
+    )
+  })
+}
+
 fn expect_refusal(arguments: Str, message: Str) {
   expect run_command(arguments) == CommandResult { exit_code: 2, stderr: "heats: {message}\n" }
 }
