@@ -153,6 +153,40 @@ test "in an accepted file, each line that isn't blank is one swimmer, wherever t
   }
 }
 
+table Mark | text: Str {
+  double   | "\""
+  left     | "“"
+  right    | "”"
+  ditto    | "\u{3003}"
+  single   | "'"
+  opening  | "‘"
+  closing  | "’"
+  modifier | "ʼ"
+}
+
+// Returns a file whose one entry has `cell` in this column, quoted as a spreadsheet would save it.
+fn saved_with(column: Str, cell: Str) -> Text {
+  titles = "event,name,team,time,notes"
+  row = titles.replace("time", "NT").replace(column, "\"{cell.replace("\"", "\"\"")}\"")
+  "{titles}\n{row}\n"
+}
+
+test "quote marks are refused just when they're all of an event, a name or a team" (
+  first: Mark,
+  others: List<Mark>,
+) {
+  for gap in ["", " ", "\u{a0}", " \u{200b}"] {
+    marks = "{gap}{first.text}{gap}{others.map(mark => mark.text).join(gap)}"
+    expect problems(saved_with("notes", marks)) == []
+    for column in ["event", "name", "team"] {
+      expect problems(saved_with(column, marks))
+        == ["2: the {column} is only quote marks; write the cell out in full"]
+      expect problems(saved_with(column, "{marks}B")) == []
+      expect problems(saved_with(column, "李{marks}")) == []
+    }
+  }
+}
+
 test "an ignored column may have commas" {
   note = each("a, b, c, d, e", ", a")
   expect read("event,name,time,notes\n50 Free,Ann,NT,\"{note}\"\n")
