@@ -3,8 +3,6 @@
 ## Open questions about the spec
 - **Is `ŉ` (U+0149) an apostrophe and an n?** It's taken to be a letter of its own, which matches
   neither `ʼn` nor `'n`. Matching them would redraw its ties, and it isn't one of the listed marks.
-- **Should a ditto mark repeat the cell above?** It doesn't. One that a spreadsheet has saved is read
-  as an event, a name or a team that's called `"`.
 
 ## Rules that must always hold
 1. Every entrant swims exactly once in their event. If an entry can't be read, there is no sheet.
@@ -36,6 +34,8 @@
   thousandths, a decimal comma and a course letter, as in `28.50Y`. `0.00` is refused as too fast.
 - Every row has to have as many cells as the header. Rows whose cells are all blank are skipped, even
   if one of those cells has a line break.
+- The quote marks that can't be all of an event, a name or a team are `"`, `“`, `”`, `〃` and the
+  apostrophes. Spaces and invisible characters among them make no difference.
 - A control character inside an event, a name, a team or a time is refused. That includes the
   invisible marks that change the direction of text.
 - A file with no entries is refused. After a bad header, a misplaced quote, a lone CR outside quotes

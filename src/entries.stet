@@ -152,9 +152,9 @@ fn read_entry(row: [Text], columns: Columns, line: Int) -> Entry {
     fail Problem { line, message: "the row has {cells}, but the header has {columns.count}" }
   }
 
-  event = read_cell(row[columns.event], "event", line)
-  name = read_cell(row[columns.name], "name", line)
-  team = if columns.team is some(at) { read_cell(row[at], "team", line) } else { "" }
+  event = read_name(row[columns.event], "event", line)
+  name = read_name(row[columns.name], "name", line)
+  team = if columns.team is some(at) { read_name(row[at], "team", line) } else { "" }
   typed_time = read_cell(row[columns.time], "time", line)
 
   if names.key(event).is_empty() { fail Problem { line, message: "the event is blank" } }
@@ -170,6 +170,16 @@ fn read_entry(row: [Text], columns: Columns, line: Int) -> Entry {
   }
 
   Entry { line, event, entrant: Entrant { name, team, time } }
+}
+
+// A ditto mark can't stand for the cell above, since the order of the entries mustn't matter.
+fn read_name(cell: Str, column: Str, line: Int) -> Text {
+  name = read_cell(cell, column, line)
+  if names.is_ditto_mark(name) {
+    fail Problem { line, message: "the {column} is only quote marks; write the cell out in full" }
+  }
+
+  name
 }
 
 fn read_cell(cell: Str, column: Str, line: Int) -> Text {

@@ -31,6 +31,14 @@ pub fn key(name: Str) -> Text {
   unicode.name_key(tidy(visible))
 }
 
+// True if all that shows is one or more quote marks.
+pub fn is_ditto_mark(name: Str) -> Bool {
+  name.chars.all(char => is_quote(char) or char.is_space() or unicode.is_default_ignorable(char))
+    and name.chars.any(is_quote)
+}
+
+fn is_quote(char: Char) -> Bool { plain_mark(char) is '\'' | '"' | '“' | '”' | '\u{3003}' }
+
 // Sorts names by their keys, but compares numbers by value, so "Event 9" is before "Event 10".
 pub fn sort_key(name: Str) -> List<(List<u8>, Int, List<u8>)> {
   key(name).bytes.chunks_by(byte => byte.is_digit()).map(run => {
