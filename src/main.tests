@@ -191,6 +191,30 @@ test "a ditto mark that a spreadsheet saved isn't an event" with scenarios {
   })
 }
 
+test "a pasted time is read, as are 8.00, a nickname and ditto marks in notes" with scenarios {
+  with_tool(() => {
+    rows = [
+      "event,name,team,time,notes",
+      `25 Free,Ann,Eels,8.00,"Deaf, needs a strobe"`,
+      "25 Free,\"Robert \"\"Bo\"\" Chen\",Eels,28.50\u{200b},\"\"\"\"",
+    ]
+    expect run_command("- --lanes 4 --draw 1 --min-heat 1", input: rows.join("\n"))
+      == CommandResult {
+        stdout: """
+          HEAT SHEET
+          4 lanes, 3 heats circle seeded, minimum heat size 1, draw 1
+
+          25 Free
+          =======
+          Heat  Lane  Name              Team   Time
+             1     2  Ann               Eels   8.00
+             1     3  Robert "Bo" Chen  Eels  28.50
+
+          """,
+      }
+  })
+}
+
 fn expect_refusal(arguments: Str, message: Str) {
   expect run_command(arguments) == CommandResult { exit_code: 2, stderr: "heats: {message}\n" }
 }
