@@ -187,6 +187,28 @@ test "quote marks are refused just when they're all of an event, a name or a tea
   }
 }
 
+test "an invisible character is ignored in a time, unless it's refused in a name" {
+  (typed, time) = each(("1:02.45", some(6245)), (" NT ", none), ("", none))
+  for code in 0..0x110000 {
+    char = Char.of(u32(code)) else continue
+    if not unicode.is_default_ignorable(char) { continue }
+
+    is_refused = problems("{header}50 Free,A{char}nn,,NT") != []
+    at = code % (typed.size + 1)
+    file = "{header}50 Free,Ann,,{typed[..at]}{char}{typed[at..]}"
+    if is_refused {
+      expect problems(file) == ["2: the time has a line break or a control character in it"]
+    } else {
+      expect read(file) == Contents { entries: [entry(2, "Ann", "", time)] }
+    }
+  }
+}
+
+test "a mark that changes the direction of text is refused in a time" {
+  expect problems("{header}50 Free,Ann,,28.50{each('\u{61c}', '\u{200e}', '\u{202e}', '\u{2066}')}")
+    == ["2: the time has a line break or a control character in it"]
+}
+
 test "an ignored column may have commas" {
   note = each("a, b, c, d, e", ", a")
   expect read("event,name,time,notes\n50 Free,Ann,NT,\"{note}\"\n")
