@@ -37,7 +37,8 @@
 - The quote marks that can't be all of an event, a name or a team are `"`, `“`, `”`, `〃` and the
   apostrophes. Spaces and invisible characters among them make no difference.
 - A control character inside an event, a name, a team or a time is refused. That includes the
-  invisible marks that change the direction of text.
+  invisible marks that change the direction of text. Other invisible characters are ignored in a time,
+  as they are in a name, so a cell with nothing else in it means no time.
 - A file with no entries is refused. After a bad header, a misplaced quote, a lone CR outside quotes
   or text that isn't UTF-8, later problems aren't looked for.
 - An event that's spelled several ways is printed with the spelling that sorts first, which puts

@@ -143,7 +143,7 @@ fn read_entry(row: [Text], columns: Columns, line: Int) -> Entry {
     result.event == names.tidy(row[columns.event])
       and result.entrant.name == names.tidy(row[columns.name])
       and result.entrant.team == (if columns.team is some(at) { names.tidy(row[at]) } else { "" })
-      and result.entrant.time == times.parse(names.tidy(row[columns.time]))
+      and result.entrant.time == times.parse(names.visible(row[columns.time]))
   }
 
   refuse_line_breaks(row, line)
@@ -155,7 +155,8 @@ fn read_entry(row: [Text], columns: Columns, line: Int) -> Entry {
   event = read_name(row[columns.event], "event", line)
   name = read_name(row[columns.name], "name", line)
   team = if columns.team is some(at) { read_name(row[at], "team", line) } else { "" }
-  typed_time = read_cell(row[columns.time], "time", line)
+  refuse_control_chars(row[columns.time], "time", line)
+  typed_time = names.visible(row[columns.time])
 
   if names.key(event).is_empty() { fail Problem { line, message: "the event is blank" } }
   if names.key(name).is_empty() { fail Problem { line, message: "the name is blank" } }
@@ -172,22 +173,21 @@ fn read_entry(row: [Text], columns: Columns, line: Int) -> Entry {
   Entry { line, event, entrant: Entrant { name, team, time } }
 }
 
-// A ditto mark can't stand for the cell above, since the order of the entries mustn't matter.
 fn read_name(cell: Str, column: Str, line: Int) -> Text {
-  name = read_cell(cell, column, line)
-  if names.is_ditto_mark(name) {
+  refuse_control_chars(cell, column, line)
+
+  // A ditto mark can't stand for the cell above, since the order of the entries mustn't matter.
+  if names.is_ditto_mark(cell) {
     fail Problem { line, message: "the {column} is only quote marks; write the cell out in full" }
   }
 
-  name
+  names.tidy(cell)
 }
 
-fn read_cell(cell: Str, column: Str, line: Int) -> Text {
+fn refuse_control_chars(cell: Str, column: Str, line: Int) {
   if unicode.trim(cell).chars.any(char => char.is_unsafe_to_print()) {
     fail Problem { line, message: "the {column} has a line break or a control character in it" }
   }
-
-  names.tidy(cell)
 }
 
 // Two stray quotes make one cell of all that's between them, other swimmers' rows included, and

@@ -4,6 +4,18 @@ import unicode
 // Trims the name, and leaves one space between its words.
 pub fn tidy(name: Str) -> Text { unicode.words(name).join(" ") }
 
+// Removes the invisible characters, and tidies what's left.
+pub fn visible(text: Str) -> Text {
+  if text.is_ascii() { return tidy(text) }
+
+  var kept = ""
+  for char in text.chars {
+    if not unicode.is_default_ignorable(char) { kept.push_char(char) }
+  }
+
+  tidy(kept)
+}
+
 // Phones and word processors put these in place of the plain apostrophe and hyphen.
 table plain_mark(char: Char) -> Char {
   '\u{2018}' or '\u{2019}' or '\u{2bc}' => '\''
@@ -23,12 +35,7 @@ pub fn key(name: Str) -> Text {
   // Most names are ASCII, which has none of the characters that are removed or replaced here.
   if name.is_ascii() { return unicode.name_key(tidy(name)) }
 
-  var visible = ""
-  for char in name.chars {
-    if not unicode.is_default_ignorable(char) { visible.push_char(plain_mark(char)) }
-  }
-
-  unicode.name_key(tidy(visible))
+  unicode.name_key(visible(with_plain_marks(name)))
 }
 
 // True if all that shows is one or more quote marks.
