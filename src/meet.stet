@@ -23,6 +23,7 @@ spec fn is_first_spelling(title: Str, all: [Entry]) -> Bool {
 }
 
 spec fn is_printed_before(a: Str, b: Str) -> Bool {
+  opaque
   (names.sort_key(a), names.with_plain_marks(a), a)
     < (names.sort_key(b), names.with_plain_marks(b), b)
 }

@@ -6,6 +6,13 @@ proof fn titles_are_ordered(a: Str, b: Str, c: Str) {
   about is_printed_before(a, b), is_printed_before(a, c)
   claim not (is_printed_before(a, b) and is_printed_before(b, a))
   claim not is_printed_before(a, c) or is_printed_before(a, b) or is_printed_before(b, c)
+
+  less_order(names.with_plain_marks(a), names.with_plain_marks(b), names.with_plain_marks(c))
+  less_order(a, b, c)
+  spec (x, y, z) = (names.sort_key(a), names.sort_key(b), names.sort_key(c))
+  prove not x < z or x < y or y < z
+  prove x < y or y < x or x == y
+  prove y < z or z < y or y == z
 }
 
 proof fn nobody_is_in_an_event_twice(events: [Event], all: [Entry]) {
