@@ -24,8 +24,7 @@ spec fn is_first_spelling(title: Str, all: [Entry]) -> Bool {
 
 spec fn is_printed_before(a: Str, b: Str) -> Bool {
   opaque
-  (names.sort_key(a), names.with_plain_marks(a), a)
-    < (names.sort_key(b), names.with_plain_marks(b), b)
+  (names.sort_key(a), a) < (names.sort_key(b), b)
 }
 
 // A proof only knows about a call inside a `filter` if that call is known to return.
@@ -154,9 +153,7 @@ fn in_title_order(events: [Event]) -> List<Event> {
   claim result.sorted((a, b) => is_printed_before(a.title, b.title))
 
   prove is_strict_weak_order(events, (a, b) => is_printed_before(a.title, b.title))
-  events.sorted_by(
-    event => (names.sort_key(event.title), names.with_plain_marks(event.title), event.title)
-  )
+  events.sorted_by(event => (names.sort_key(event.title), event.title))
 }
 
 pub fn seed(events: [Event], rules: Rules, draw: Int) -> List<SeededEvent> {

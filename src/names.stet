@@ -9,6 +9,7 @@ pub fn visible(text: Str) -> Text {
   if text.is_ascii() { return tidy(text) }
 
   var kept = ""
+  kept.reserve(text.size)
   for char in text.chars {
     if not unicode.is_default_ignorable(char) { kept.push_char(char) }
   }
@@ -23,8 +24,9 @@ table plain_mark(char: Char) -> Char {
   else                                  => char
 }
 
-pub fn with_plain_marks(name: Str) -> Text {
+fn with_plain_marks(name: Str) -> Text {
   var plain = ""
+  plain.reserve(name.size)
   for char in name.chars { plain.push_char(plain_mark(char)) }
   plain
 }
@@ -46,8 +48,13 @@ pub fn is_ditto_mark(name: Str) -> Bool {
 
 fn is_quote(char: Char) -> Bool { plain_mark(char) is '\'' | '"' | '“' | '”' | '\u{3003}' }
 
+// Names that differ only by leading zeros are sorted as they're spelled, but with plain marks.
+pub fn sort_key(name: Str) -> (Runs, Text) { (runs(name), with_plain_marks(name)) }
+
+type Runs = List<(List<u8>, Int, List<u8>)>
+
 // Sorts names by their keys, but compares numbers by value, so "Event 9" is before "Event 10".
-pub fn sort_key(name: Str) -> List<(List<u8>, Int, List<u8>)> {
+fn runs(name: Str) -> Runs {
   key(name).bytes.chunks_by(byte => byte.is_digit()).map(run => {
     if not run[0].is_digit() { return (copy run, 0, []) }
     digits = run[run.skip(0, "0")..]

@@ -7,12 +7,13 @@ proof fn titles_are_ordered(a: Str, b: Str, c: Str) {
   claim not (is_printed_before(a, b) and is_printed_before(b, a))
   claim not is_printed_before(a, c) or is_printed_before(a, b) or is_printed_before(b, c)
 
-  less_order(names.with_plain_marks(a), names.with_plain_marks(b), names.with_plain_marks(c))
-  less_order(a, b, c)
+  // Each of the parts that are compared has a total order of its own.
   spec (x, y, z) = (names.sort_key(a), names.sort_key(b), names.sort_key(c))
-  prove not x < z or x < y or y < z
-  prove x < y or y < x or x == y
-  prove y < z or z < y or y == z
+  less_order(x.1, y.1, z.1)
+  less_order(a, b, c)
+  prove not x.0 < z.0 or x.0 < y.0 or y.0 < z.0
+  prove x.0 < y.0 or y.0 < x.0 or x.0 == y.0
+  prove y.0 < z.0 or z.0 < y.0 or y.0 == z.0
 }
 
 proof fn nobody_is_in_an_event_twice(events: [Event], all: [Entry]) {
