@@ -7,13 +7,10 @@ proof fn titles_are_ordered(a: Str, b: Str, c: Str) {
   claim not (is_printed_before(a, b) and is_printed_before(b, a))
   claim not is_printed_before(a, c) or is_printed_before(a, b) or is_printed_before(b, c)
 
-  // Each of the parts that are compared has a total order of its own.
+  // The prover knows that text is totally ordered, but has to be told that the runs are.
   spec (x, y, z) = (names.sort_key(a), names.sort_key(b), names.sort_key(c))
-  less_order(x.1, y.1, z.1)
-  less_order(a, b, c)
   prove not x.0 < z.0 or x.0 < y.0 or y.0 < z.0
   prove x.0 < y.0 or y.0 < x.0 or x.0 == y.0
-  prove y.0 < z.0 or z.0 < y.0 or y.0 == z.0
 }
 
 proof fn nobody_is_in_an_event_twice(events: [Event], all: [Entry]) {
@@ -53,9 +50,6 @@ proof fn titles_carry_over(a: [Entry], b: [Entry], first: [Event], second: [Even
   claim every event in first { second.any(other => other.title == event.title) } by {
     prove b.any(entry => entry.event == event.title)
     prove second.any(other => names.key(other.title) == names.key(event.title))
-    prove every other in second {
-      if names.key(other.title) == names.key(event.title) { other.title == event.title }
-    }
   }
 
   same_entries(b, a)
@@ -88,7 +82,6 @@ proof fn titles_ascend(events: [Event], all: [Entry]) {
         and not is_printed_before(events[j].title, events[i].title)
     }
   } by {
-    prove events[i].title != events[j].title
     only_equal_titles_tie(events[i].title, events[j].title)
   }
 }
@@ -132,7 +125,6 @@ proof fn same_seeding(
     prove every at in 0..first.size {
       seed(first, rules, draw)[at] == seed(second, rules, draw)[at]
     } by {
-      prove first[at].title == second[at].title
       same_entrants(names.key(first[at].title), a, b)
       seeding.entry_order_is_ignored(first[at], second[at], rules, draw)
     }
