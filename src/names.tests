@@ -25,7 +25,7 @@ test "any apostrophe or dash, anywhere, counts as the plain one" (before: Text, 
   }
 }
 
-// A key that changed would redraw published ties. This range has the marks and their look-alikes.
+// A key that changed would redraw published ties.
 test "no other visible character's key is changed" {
   for code in 0..0x10000 {
     char = Char.of(u32(code)) else continue
