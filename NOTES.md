@@ -1,21 +1,30 @@
 # Notes
 
 ## Open questions about the spec
-- **Is `ŉ` (U+0149) an apostrophe and an n?** It's taken to be a letter of its own, which matches
-  neither `ʼn` nor `'n`. Matching them would redraw its ties, and it isn't one of the listed marks.
+- **May `--min-heat` be above `--lanes` if every event in the events file overrides one of them?**
+  It's taken to be a wrong option still, with exit code 2, since the heading gives both as the meet's
+  settings. So a two-lane pool needs `--min-heat 2` or less, with or without an events file.
 
 ## Rules that must always hold
-1. Every entrant swims exactly once in their event. If an entry can't be read, there is no sheet.
-   If a sheet is printed, every line below the header, blank rows aside, is exactly one swimmer on it.
+1. Every entrant is on the sheet exactly once in their event, in a lane or as an alternate, and no
+   alternate ranks ahead of a swimmer who has a lane. If an entry or the events file can't be read,
+   there is no sheet. If a sheet is printed, every line below the entries' header, blank rows aside,
+   is exactly one swimmer on it.
 2. No two swimmers share a lane, and nobody gets a lane that the pool doesn't have.
 3. The fastest are dealt around the last heats, starting with the very last. The rest fill the
-   earlier heats in time order, and swimmers with no time rank slowest.
+   earlier heats in time order, and swimmers with no time rank slowest. An event that's swum fastest
+   first has the same heats and lanes, with the heats in reverse.
 4. In a heat, nobody is further from the center than a slower swimmer.
 5. No heat is smaller than the minimum, unless that's impossible, and then the organizer is told.
-6. The same entries and draw number give the same sheet, whatever order the entries are in.
+   Alternates don't count.
+6. The same entries, settings and draw number give the same sheet, whatever order the entries are in.
 7. A scratch or a late entry redraws nobody else's tie, and another spelling of the same name, team
    or event redraws none at all.
 8. Which apostrophe or dash was typed never changes anyone's event, heat or lane.
+9. An event's heats, lanes and alternates depend only on its own entries, its own settings and the
+   draw number, never on another event or the order of either file.
+
+Rules 2 to 5 hold in each event with its own settings.
 
 ## Other rules
 - When a minimum is impossible, that event's smallest heat is as large as it can be.
@@ -30,6 +39,7 @@
   and "50Free" are two events. Turkish ı and İ don't match I and i.
 - In those comparisons, in the order of events and in the draw, U+2018, U+2019 and U+02BC count as the
   plain apostrophe, and U+2010 to U+2014 and U+2212 as the plain hyphen. Names and teams print as typed.
+  `ŉ` (U+0149) is a letter of its own, which matches neither `ʼn` nor `'n`.
 - A time that could be a slip for another is refused: `28:50`, `102.45` and `1:2.45`. So are
   thousandths, a decimal comma and a course letter, as in `28.50Y`. `0.00` is refused as too fast.
 - Every row has to have as many cells as the header. Rows whose cells are all blank are skipped, even
@@ -41,7 +51,16 @@
   as they are in a name, so a cell with nothing else in it means no time.
 - A file with no entries is refused. After a bad header, a misplaced quote, a lone CR outside quotes
   or text that isn't UTF-8, later problems aren't looked for.
-- An event that's spelled several ways is printed with the spelling that sorts first, which puts
-  capitals before small letters, and plain marks before the others.
-- Events that differ only by leading zeros are in the order of their printed titles, taking the marks
-  as plain, so "01 Free" is before "1 Free".
+- Without an events file, an event that's spelled several ways is printed with the spelling that sorts
+  first, which puts capitals before small letters, and plain marks before the others.
+- Without an events file, events that differ only by leading zeros are in the order of their printed
+  titles, taking the marks as plain, so "01 Free" is before "1 Free".
+- The events file's column titles and `order` are compared as names are. A column with no title is
+  refused like any other unknown one, and only `notes` may be there twice.
+- In an event's settings, as in a time, control characters are refused and other invisible ones are
+  ignored. Its numbers, `limit` included, are read as the options' are: `+6` and `06` are 6, and `6.0`
+  or one above 9,223,372,036,854,775,807 is refused.
+- Each bad row of the events file is listed with its first problem. An event that's listed again is
+  reported even if its first row has a bad setting.
+- Both files are read before either is checked, so an unreadable one gives exit code 2 even if the
+  other is bad.
