@@ -1,4 +1,5 @@
 import random
+import unicode
 
 const header = "event,name,team,time\n"
 const line_break = "a cell has a line break in it; remove the line break or the stray quote"

@@ -1,10 +1,11 @@
 // Turns the entries file into a meet's events, and seeds them.
 part proofs/meet
 
-import ./entries { Entry, Problem }
+import ./entries { Entry }
 import ./heats { Rules }
 import ./names
 import ./ranking { Entrant, are_different_swimmers, is_same_swimmer }
+import ./rows { Problem }
 import ./seeding { Event, SeededEvent }
 
 // The problems are in line order.
