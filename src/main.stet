@@ -43,12 +43,12 @@ fn run(options: Options) -> Outcome {
 
   // What's printed is the sheet for the entries that were read and the organizer's settings.
   claim if result is :printed | :small_heats {
-    any meet.read(entered) returned read {
-      (any io.Reader.read_all(_, _) returned contents { contents == entered })
-        and io.printed()
-          == sheet.format(meet.seed(read, chosen, options.draw), chosen, options.draw).bytes
+    any meet.read(entered, given) returned read {
+      given == chosen
+        and (any io.Reader.read_all(_, _) returned contents { contents == entered })
+        and io.printed() == sheet.format(meet.seed(read, options.draw), chosen, options.draw).bytes
         and (result is :small_heats)
-          == meet.seed(read, chosen, options.draw).any(event => event.misses_minimum)
+          == meet.seed(read, options.draw).any(event => event.misses_minimum)
     }
   }
 
@@ -62,23 +62,21 @@ fn run(options: Options) -> Outcome {
     return :unreadable
   }
 
-  events = meet.read(file) catch bad {
+  rules = Rules { lanes: options.lanes, circle_heats: options.circle, min_heat: options.min_heat }
+  events = meet.read(file, rules) catch bad {
     for problem in bad.problems { warn("line {problem.line}: {problem.message}") }
     warn("no sheet was printed")
     return :bad_entries
   }
 
-  rules = Rules { lanes: options.lanes, circle_heats: options.circle, min_heat: options.min_heat }
-  seeded = meet.seed(events, rules, options.draw)
+  seeded = meet.seed(events, options.draw)
   io.with_stdout(print => print(sheet.format(seeded, rules, options.draw))) catch e {
     warn("the sheet is incomplete: {e}")
     return :output_lost
   }
 
   small = seeded.filter(event => event.misses_minimum)
-  for event in small {
-    warn("{event.title}: {sheet.describe_shortfall(event, rules)}")
-  }
+  for event in small { warn("{event.title}: {sheet.describe_shortfall(event)}") }
 
   if small.is_empty() { :printed } else { :small_heats }
 }

@@ -56,14 +56,16 @@ pub spec fn has_no_repeats(all: [Entry]) -> Bool {
   }
 }
 
-// Returns the events in the order of their titles. One bad entry fails the whole file, since a
-// sheet without it would leave a swimmer out.
-pub fn read(file: [u8]) -> List<Event> {
+// Returns the events in the order of their titles, all with the same rules. One bad entry fails the
+// whole file, since a sheet without it would leave a swimmer out.
+pub fn read(file: [u8], rules: Rules) -> List<Event> {
   spec given = entries.read(file)
   claim succeeds == (given.problems.is_empty() and has_no_repeats(given.entries))
   claim if succeeds { are_events_of(result, given.entries) }
   claim if succeeds {
-    every event in result { are_different_swimmers(event.entrants) }
+    every event in result {
+      event.rules == rules and are_different_swimmers(event.entrants)
+    }
   }
 
   contents = entries.read(file)
@@ -72,7 +74,7 @@ pub fn read(file: [u8]) -> List<Event> {
     fail BadEntries { problems: problems.sorted_by(problem => problem.line) }
   }
 
-  events = group_into_events(contents.entries)
+  events = group_into_events(contents.entries, rules)
   proof nobody_is_in_an_event_twice(events, given.entries)
   events
 }
@@ -109,21 +111,26 @@ fn find_repeats(all: [Entry]) -> List<Problem> {
   problems
 }
 
-fn group_into_events(all: [Entry]) -> List<Event> {
+fn group_into_events(all: [Entry], rules: Rules) -> List<Event> {
   claim result.sum(event => event.entrants.size) == all.size
   claim are_events_of(result, all)
+  claim every event in result { event.rules == rules }
 
   var events = Map<Text, Event>()
   for at, entry in all {
     invariant events.values().sum(event => event.entrants.size) == at
     invariant every earlier in all[..at] { events.has(names.key(earlier.event)) }
     invariant has_keys(all[..at])
-    invariant every key, event in events { key == names.key(event.title) }
+    invariant every key, event in events { key == names.key(event.title) and event.rules == rules }
     invariant every key, event in events { event.entrants == entered_in(key, all[..at]) }
     invariant every _, event in events { is_first_spelling(event.title, all[..at]) }
 
-    edit event =
-      events.get_or_insert(names.key(entry.event), Event { title: entry.event, entrants: [] })
+    edit event = events.get_or_insert(names.key(entry.event), Event {
+      title: entry.event,
+      rules,
+      entrants: [],
+    })
+
     event.entrants.push(entry.entrant)
 
     // Taking the earliest entry's spelling would let the order of the entries show in the sheet.
@@ -157,11 +164,11 @@ fn in_title_order(events: [Event]) -> List<Event> {
   events.sorted_by(event => (names.sort_key(event.title), event.title))
 }
 
-pub fn seed(events: [Event], rules: Rules, draw: Int) -> List<SeededEvent> {
+pub fn seed(events: [Event], draw: Int) -> List<SeededEvent> {
   claim result.size == events.size
-  claim every at, event in events { result[at] == seeding.seed(event, rules, draw) }
+  claim every at, event in events { result[at] == seeding.seed(event, draw) }
 
-  events.map(event => seeding.seed(event, rules, draw))
+  events.map(event => seeding.seed(event, draw))
 }
 
 spec fn without_line(entry: Entry) -> Entry { Entry { ..entry, line: 0 } }
@@ -174,14 +181,16 @@ spec fn are_reordered(a: [Entry], b: [Entry]) -> Bool {
 pub proof fn entry_order_is_ignored(a: [u8], b: [u8], rules: Rules, draw: Int) {
   spec in_a = entries.read(a).entries
   spec in_b = entries.read(b).entries
-  claim if are_reordered(in_a, in_b) and read(a) returns first and read(b) returns second {
-    if seed(first, rules, draw) returns _ and seed(second, rules, draw) returns _ {
-      seed(first, rules, draw) == seed(second, rules, draw)
+  claim if are_reordered(in_a, in_b)
+      and read(a, rules) returns first
+      and read(b, rules) returns second {
+    if seed(first, draw) returns _ and seed(second, draw) returns _ {
+      seed(first, draw) == seed(second, draw)
     }
   }
 
-  if are_reordered(in_a, in_b) and read(a) returns first and read(b) returns second {
-    if seed(first, rules, draw) returns _ and seed(second, rules, draw) returns _ {
+  if are_reordered(in_a, in_b) and read(a, rules) returns first and read(b, rules) returns second {
+    if seed(first, draw) returns _ and seed(second, draw) returns _ {
       same_seeding(in_a, in_b, first, second, rules, draw)
     }
   }

@@ -1,7 +1,9 @@
+const usual = Rules { lanes: 8, circle_heats: 3, min_heat: 3 }
+
 fn file_of(rows: [Str]) -> Text { "event,name,team,time\n{rows.join("\n")}" }
 
 fn describe(rows: [Str]) -> List<Text> {
-  read(file_of(rows)).map(event => {
+  read(file_of(rows), usual).map(event => {
     "{event.title}: {event.entrants.map(entrant => entrant.name).join(" ")}"
   })
 }
@@ -22,7 +24,7 @@ test "namesakes on different teams are different swimmers" {
 
 test "a swimmer who is entered twice is reported along with the other problems" {
   file = file_of(["50 Free,Ann Lee,A,NT", "50 free,ANN  LEE,a,28.50", "50 Free,,A,NT"])
-  expect read(file) fails BadEntries {
+  expect read(file, usual) fails BadEntries {
     problems: [
       Problem { line: 3, message: "ANN LEE is already entered in 50 free, on line 2" },
       Problem { line: 4, message: "the name is blank" },
@@ -34,7 +36,7 @@ test "invisible characters don't make another event, or hide a repeated entry" {
   expect describe(["50 Free,Ann,A,NT", "50 Fr\u{ad}ee,Bo,A,NT"]) == ["50 Free: Ann Bo"]
 
   repeat = each("50 \u{200b}Free,Ann,A,NT", "50 Free,A\u{200b}nn,A,NT", "50 Free,Ann,A\u{2060},NT")
-  expect read(file_of(["50 Free,Ann,A,NT", repeat])) fails BadEntries { .. }
+  expect read(file_of(["50 Free,Ann,A,NT", repeat]), usual) fails BadEntries { .. }
 }
 
 test "titles that differ by a space or a zero are different events, in one order" {

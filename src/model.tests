@@ -147,8 +147,8 @@ fn real_sheet(swimmers: [Swimmer], rules: Rules, draw: Int) -> Text {
     "{race},{name},{swimmer.team_spelling.typed(swimmer.team)},{swimmer.pace.text}"
   })
 
-  events = meet.read("event,name,team,time\n{rows.join("\n")}")
-  sheet.format(meet.seed(events, rules, draw), rules, draw)
+  events = meet.read("event,name,team,time\n{rows.join("\n")}", rules)
+  sheet.format(meet.seed(events, draw), rules, draw)
 }
 
 fn without_layout(text: Str) -> List<Text> {

@@ -3,7 +3,7 @@ import ./heats { Rules }
 import ./lanes { LaneCount, off_center }
 import ./ranking { Entrant, is_faster }
 
-pub data Event { title: Text, entrants: List<Entrant> }
+pub data Event { title: Text, rules: Rules, entrants: List<Entrant> }
 
 pub data Start { lane: Int, entrant: Entrant }
 
@@ -11,7 +11,7 @@ pub data Start { lane: Int, entrant: Entrant }
 pub data Heat { starts: List<Start> }
 
 // Its heats are in the order that they swim.
-pub data SeededEvent { title: Text, heats: List<Heat>, misses_minimum: Bool }
+pub data SeededEvent { title: Text, rules: Rules, heats: List<Heat>, misses_minimum: Bool }
 
 pub spec fn Heat.times_entered(self, entrant: Entrant) -> Int {
   @starts.count(start => start.entrant == entrant)
@@ -58,42 +58,44 @@ spec fn Heat.has_nobody_faster_than(self, other: Heat) -> Bool {
   }
 }
 
-pub fn seed(event: Event, rules: Rules, draw: Int) -> SeededEvent {
-  claim result.title == event.title
+pub fn seed(event: Event, draw: Int) -> SeededEvent {
+  claim result.title == event.title and result.rules == event.rules
   claim every entrant: Entrant {
     result.heats.sum(heat => heat.times_entered(entrant)) == event.entrants.count_of(entrant)
   }
 
-  claim every heat in result.heats { heat.fits_pool(rules.lanes) }
-  claim every heat in result.heats { heat.has_fastest_in_center(rules.lanes) }
-  claim every heat in result.heats { heat.fills_from_center(rules.lanes) }
+  claim every heat in result.heats { heat.fits_pool(event.rules.lanes) }
+  claim every heat in result.heats { heat.has_fastest_in_center(event.rules.lanes) }
+  claim every heat in result.heats { heat.fills_from_center(event.rules.lanes) }
 
   // The heats are those of `divide`, in the same order, so its claims hold for them too.
-  spec planned = heats.divide(ranking.rank(event.entrants, event.title, draw), rules)
+  spec planned = heats.divide(ranking.rank(event.entrants, event.title, draw), event.rules)
   claim result.heats.size == planned.size
   claim every at, heat in result.heats {
     every entrant: Entrant { heat.times_entered(entrant) == planned[at].count_of(entrant) }
   }
 
   // Lanes go by rank, so the draw settles a tie for lanes as it does for heats.
-  claim every at, heat in result.heats { heat.has_lanes_by_rank(planned[at], rules.lanes) }
+  claim every at, heat in result.heats { heat.has_lanes_by_rank(planned[at], event.rules.lanes) }
 
   // Outside the circle, nobody swims in an earlier heat than a slower swimmer.
-  claim every at in 0..result.heats.size - rules.circle_heats {
+  claim every at in 0..result.heats.size - event.rules.circle_heats {
     every later in at + 1..result.heats.size {
       result.heats[at].has_nobody_faster_than(result.heats[later])
     }
   }
 
-  claim result.misses_minimum == any heat in result.heats { heat.starts.size < rules.min_heat }
+  claim result.misses_minimum
+    == any heat in result.heats { heat.starts.size < event.rules.min_heat }
 
   // The minimum is only missed if no number of heats could meet it.
   claim if result.misses_minimum {
     every count: Size {
-      not (count * rules.min_heat <= event.entrants.size <= count * rules.lanes)
+      not (count * event.rules.min_heat <= event.entrants.size <= count * event.rules.lanes)
     }
   }
 
+  rules = event.rules
   ranked = ranking.rank(event.entrants, event.title, draw)
   divided = heats.divide(ranked, rules)
   proof circle_is_fastest_first(ranked, rules)
@@ -101,15 +103,16 @@ pub fn seed(event: Event, rules: Rules, draw: Int) -> SeededEvent {
 
   SeededEvent {
     title: event.title,
+    rules,
     heats: divided.map(swimmers => give_out_lanes(swimmers, rules.lanes)),
     misses_minimum: divided.any(swimmers => swimmers.size < rules.min_heat),
   }
 }
 
-pub proof fn entry_order_is_ignored(a: Event, b: Event, rules: Rules, draw: Int) {
-  require a.title == b.title, is_permutation(a.entrants, b.entrants)
+pub proof fn entry_order_is_ignored(a: Event, b: Event, draw: Int) {
+  require a.title == b.title, a.rules == b.rules, is_permutation(a.entrants, b.entrants)
 
-  claim seed(a, rules, draw) == seed(b, rules, draw)
+  claim seed(a, draw) == seed(b, draw)
 
   ranking.entry_order_is_ignored(a.entrants, b.entrants, a.title, draw)
 }

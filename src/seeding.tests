@@ -1,7 +1,9 @@
+const six_lanes = Rules { lanes: 6, circle_heats: 2, min_heat: 3 }
+
 // Swimmer 1 is the fastest, and entered last.
 fn event_of(size: Size) -> Event {
   entrants = List.filled_by(size, at => Entrant { name: "{at + 1}", team: "", time: 3000 + at })
-  Event { title: "50 Free", entrants: entrants.reversed() }
+  Event { title: "50 Free", rules: six_lanes, entrants: entrants.reversed() }
 }
 
 // Gives each start as lane:name.
@@ -9,16 +11,14 @@ fn describe(event: SeededEvent) -> List<Text> {
   event.heats.map(heat => heat.starts.map(start => "{start.lane}:{start.entrant.name}").join(" "))
 }
 
-const six_lanes = Rules { lanes: 6, circle_heats: 2, min_heat: 3 }
-
 test "an event is ranked, divided and given lanes" {
-  seeded = seed(event_of(14), six_lanes, draw: 1)
+  seeded = seed(event_of(14), draw: 1)
   expect describe(seeded) == ["2:14 3:12 4:13", "1:10 2:6 3:2 4:4 5:8", "1:9 2:5 3:1 4:3 5:7 6:11"]
   expect not seeded.misses_minimum
 }
 
 test "an event too small for the minimum is seeded, and marked" {
-  seeded = seed(event_of(2), six_lanes, draw: 1)
+  seeded = seed(event_of(2), draw: 1)
   expect describe(seeded) == ["3:1 4:2"]
   expect seeded.misses_minimum
 }

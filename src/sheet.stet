@@ -6,11 +6,10 @@ import ./seeding { Event, Heat, SeededEvent, Start }
 import ./times
 
 pub fn format(events: [SeededEvent], rules: Rules, draw: Int) -> Text {
-  claim result
-    == heading(rules, draw).bytes + events.flat_map(event => format_event(event, rules).bytes)
+  claim result == heading(rules, draw).bytes + events.flat_map(event => format_event(event).bytes)
 
   var sheet = heading(rules, draw)
-  for event in events { sheet += format_event(event, rules) }
+  for event in events { sheet += format_event(event) }
   sheet
 }
 
@@ -21,18 +20,18 @@ fn heading(rules: Rules, draw: Int) -> Text {
   "HEAT SHEET\n{lanes}, {circle} circle seeded, minimum heat size {rules.min_heat}, draw {draw}\n"
 }
 
-fn format_event(event: SeededEvent, rules: Rules) -> Text {
+fn format_event(event: SeededEvent) -> Text {
   // An event is under its own title, with a note exactly when it misses the minimum.
   spec top = underlined(event.title).bytes
   spec body = format_rows(swimmer_rows(event.heats)).bytes
   claim if event.misses_minimum {
-    result == top + note(event, rules).bytes + body
+    result == top + note(event).bytes + body
   } else {
     result == top + body
   }
 
   var text = underlined(event.title)
-  if event.misses_minimum { text += note(event, rules) }
+  if event.misses_minimum { text += note(event) }
   text + format_rows(swimmer_rows(event.heats))
 }
 
@@ -42,13 +41,13 @@ fn underlined(title: Str) -> Text {
   "\n{title}\n{"=".repeat(unicode.display_width(title))}\n"
 }
 
-fn note(event: SeededEvent, rules: Rules) -> Text { "Note: {describe_shortfall(event, rules)}.\n" }
+fn note(event: SeededEvent) -> Text { "Note: {describe_shortfall(event)}.\n" }
 
 // Says why an event misses the minimum heat size.
-pub fn describe_shortfall(event: SeededEvent, rules: Rules) -> Text {
+pub fn describe_shortfall(event: SeededEvent) -> Text {
   entrants = event.heats.sum(heat => heat.starts.size).with_noun("entrant", "entrants")
   heats = event.heats.size.with_noun("heat", "heats")
-  "a minimum heat size of {rules.min_heat} is impossible with {entrants} in {heats}"
+  "a minimum heat size of {event.rules.min_heat} is impossible with {entrants} in {heats}"
 }
 
 // A swimmer's place on the sheet. Heats are numbered from 1.
@@ -116,10 +115,10 @@ fn format_rows(take rows: List<List<Text>>) -> Text {
 }
 
 // Each of an event's entrants has exactly one row, and nobody else has any.
-pub proof fn everyone_has_one_row(event: Event, rules: Rules, draw: Int, entrant: Entrant) {
+pub proof fn everyone_has_one_row(event: Event, draw: Int, entrant: Entrant) {
   require ranking.are_different_swimmers(event.entrants)
 
-  spec heats = seeding.seed(event, rules, draw).heats
+  spec heats = seeding.seed(event, draw).heats
   claim show_exactly(swimmer_rows(heats), lineup(heats))
   claim lineup(heats).count(slot => slot.entrant == entrant)
     == if event.entrants.has(entrant) { 1 } else { 0 }

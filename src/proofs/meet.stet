@@ -119,14 +119,13 @@ proof fn same_seeding(
   draw: Int,
 ) {
   require are_reordered(a, b), are_events_of(first, a), are_events_of(second, b)
+  require first.all(event => event.rules == rules), second.all(event => event.rules == rules)
 
-  claim seed(first, rules, draw) == seed(second, rules, draw) by {
+  claim seed(first, draw) == seed(second, draw) by {
     same_titles(a, b, first, second)
-    prove every at in 0..first.size {
-      seed(first, rules, draw)[at] == seed(second, rules, draw)[at]
-    } by {
+    prove every at in 0..first.size { seed(first, draw)[at] == seed(second, draw)[at] } by {
       same_entrants(names.key(first[at].title), a, b)
-      seeding.entry_order_is_ignored(first[at], second[at], rules, draw)
+      seeding.entry_order_is_ignored(first[at], second[at], draw)
     }
   }
 }
