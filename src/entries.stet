@@ -32,7 +32,7 @@ pub fn read(file: [u8]) -> Contents {
   } catch e {
     contents.problems.push(match e {
       Problem(problem) => problem
-      csv.ParseError(error) => Problem { line: error.line, message: "{error.kind.message()}" }
+      csv.ParseError(error) => rows.describe_error(error)
     })
   }
 

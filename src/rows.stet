@@ -5,6 +5,10 @@ import ./names
 
 pub data Problem { line: Int, message: Text }
 
+pub fn describe_error(error: csv.ParseError) -> Problem {
+  Problem { line: error.line, message: "{error.kind.message()}" }
+}
+
 pub fn decode(file: [u8]) -> Str {
   file.utf8() else {
     at = file.split('\n').list().find_where(line => line.utf8() is none)
