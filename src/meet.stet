@@ -6,6 +6,7 @@ import ./heats { Rules }
 import ./names
 import ./ranking { Entrant, are_different_swimmers, is_same_swimmer }
 import ./rows { Problem }
+import ./schedule { Listing }
 import ./seeding { Event, SeededEvent }
 
 // The problems are in line order.
@@ -69,14 +70,82 @@ pub fn read(file: [u8], rules: Rules) -> List<Event> {
   }
 
   contents = entries.read(file)
-  problems = contents.problems + find_repeats(contents.entries)
-  if not problems.is_empty() {
-    fail BadEntries { problems: problems.sorted_by(problem => problem.line) }
-  }
+  refuse_problems(contents.problems + find_repeats(contents.entries))
 
   events = group_into_events(contents.entries, rules)
   proof nobody_is_in_an_event_twice(events, given.entries)
   events
+}
+
+// True if each entry is for an event that's listed, under some spelling.
+pub spec fn are_all_listed(all: [Entry], listed: [Listing]) -> Bool {
+  every entry in all {
+    any listing in listed { names.key(listing.title) == names.key(entry.event) }
+  }
+}
+
+// True if these are the listed events, in order, each with exactly the swimmers who entered it.
+pub spec fn are_listed_events(events: [Event], listed: [Listing], all: [Entry]) -> Bool {
+  has_keys(all) and events.size == listed.size and every at, listing in listed {
+    events[at].title == listing.title
+      and events[at].rules == listing.rules
+      and events[at].entrants == entered_in(names.key(listing.title), all)
+  }
+}
+
+// Like `read`, but returns the listed events, even those that nobody entered. An entry for any
+// other event is a bad one.
+pub fn read_listed(file: [u8], listed: [Listing]) -> List<Event> {
+  spec given = entries.read(file)
+  claim succeeds
+    == (given.problems.is_empty()
+      and has_no_repeats(given.entries)
+      and are_all_listed(given.entries, listed))
+  claim if succeeds { are_listed_events(result, listed, given.entries) }
+  claim if succeeds {
+    every event in result { are_different_swimmers(event.entrants) }
+  }
+
+  contents = entries.read(file)
+  all = contents.entries
+  refuse_problems(contents.problems + find_unlisted(all, listed) + find_repeats(all))
+  fill_listed_events(all, listed)
+}
+
+fn refuse_problems(problems: [Problem]) {
+  if not problems.is_empty() {
+    fail BadEntries { problems: problems.sorted_by(problem => problem.line) }
+  }
+}
+
+fn find_unlisted(all: [Entry], listed: [Listing]) -> List<Problem> {
+  claim result.is_empty() == are_all_listed(all, listed)
+
+  keys = Set.of(listed.map(listing => names.key(listing.title)))
+  var problems = List<Problem>()
+  for entry in all {
+    if not keys.has(names.key(entry.event)) {
+      message = "\"{entry.event}\" isn't in the events file"
+      problems.push(Problem { line: entry.line, message })
+    }
+  }
+
+  problems
+}
+
+fn fill_listed_events(all: [Entry], listed: [Listing]) -> List<Event> {
+  claim are_listed_events(result, listed, all)
+
+  var entered = Map<Text, List<Entrant>>()
+  for entry in all {
+    entered.get_or_insert(names.key(entry.event), []).push(entry.entrant)
+  }
+
+  listed.map(listing => Event {
+    title: listing.title,
+    rules: listing.rules,
+    entrants: entered.get(names.key(listing.title)) else [],
+  })
 }
 
 // A swimmer is known by their name and team.

@@ -54,3 +54,35 @@ test "events are in the same order whichever apostrophe or dash was typed" {
   second = titles[1].replace("#", each(plain, other))
   expect describe(["{second},Bo,A,NT", "{first},Ann,A,NT"]) == ["{first}: Ann", "{second}: Bo"]
 }
+
+const listed: List<Listing> = [
+  Listing { title: "Women's 50 free", rules: Rules { ..usual, lanes: 6 } },
+  Listing { title: "9 Back", rules: usual },
+  Listing { title: "1 Fly", rules: Rules { ..usual, circle_heats: 1 } },
+]
+
+test "listed events keep their order, spelling and rules, even if nobody entered" {
+  rows = ["1 FLY,Ann,A,NT", "WOMEN’S 50 Free,Bo,A,NT", "1 Fly,Cy,A,NT"]
+  events = read_listed(file_of(rows), listed)
+  expect events.map(event => Listing { title: event.title, rules: event.rules }) == listed
+  expect events.map(event => event.entrants.map(entrant => entrant.name).join(" "))
+    == ["Bo", "", "Ann Cy"]
+}
+
+test "each entry for an unlisted event is reported along with the other problems" {
+  rows = ["1 Fyl,Ann,A,NT", "1 Fly,Bo,A,NT", "1 Fly,,A,NT", "1 Fly,Bo,A,NT", "1 fyl,Cy,A,NT"]
+  expect read_listed(file_of(rows), listed) fails BadEntries {
+    problems: [
+      Problem { line: 2, message: "\"1 Fyl\" isn't in the events file" },
+      Problem { line: 4, message: "the name is blank" },
+      Problem { line: 5, message: "Bo is already entered in 1 Fly, on line 3" },
+      Problem { line: 6, message: "\"1 fyl\" isn't in the events file" },
+    ],
+  }
+}
+
+test "a file with no entries is refused, though events are listed" {
+  expect read_listed(file_of([]), listed) fails BadEntries {
+    problems: [Problem { line: 1, message: "there are no entries after the header" }],
+  }
+}
