@@ -4,23 +4,31 @@ import io
 import ./heats { HeatCount, HeatSize, Rules }
 import ./lanes { LaneCount }
 import ./meet
+import ./rows { Problem }
+import ./schedule
+import ./seeding { Event }
 import ./sheet
 
 // Prints a swim meet's heat sheet. FILE is CSV, with the columns event, name, time and, if you
 // like, team. Write a time as 28.50, 1:02.45 or NT.
 data Options {
   file: cli.FileOrDash,
-  lanes: LaneCount,        // how many lanes the pool has
-  draw: Int,               // any number, from which ties are drawn
-  circle: HeatCount = 3,   // how many of each event's last heats are circle seeded
-  min_heat: HeatSize = 3,  // the fewest swimmers that a heat should have
-} where min_heat <= lanes, "the minimum heat size is impossible: set --min-heat to --lanes or less"
+  lanes: LaneCount,         // how many lanes the pool has
+  draw: Int,                // any number, from which ties are drawn
+  events: cli.FileOrDash?,  // CSV with each event's own settings
+  circle: HeatCount = 3,    // how many of each event's last heats are circle seeded
+  min_heat: HeatSize = 3,   // the fewest swimmers that a heat should have
+}
+  where min_heat <= lanes, "the minimum heat size is impossible: set --min-heat to --lanes or less",
+    not (file.text() == "-" and events is some(other) and other.text() == "-"),
+    "the entries and --events can't both be standard input"
 
-Options is cli.Cli { file as "FILE" }
+Options is cli.Cli { file as "FILE", events as "--events FILE" }
 
 table Outcome | exit_code: u8 {
   printed     | 0
   bad_entries | 1
+  bad_events  | 1
   unreadable  | 2
   small_heats | 3
   output_lost | 4
@@ -28,12 +36,26 @@ table Outcome | exit_code: u8 {
 
 fn warn(message: Str) { io.print_error("heats: {message}") }
 
+fn report(problems: [Problem], place: Str) {
+  for problem in problems { warn("{place} {problem.line}: {problem.message}") }
+  warn("no sheet was printed")
+}
+
+// Reads standard input if there's no path.
+fn read_file(path: Path?) -> List<u8> { io.reader_or_stdin(path).read_all() }
+
+// The entries aren't checked unless the events file, if there is one, is good.
+fn read_meet(entries_file: [u8], events_file: [u8]?, rules: Rules) -> List<Event> {
+  file = events_file else return meet.read(entries_file, rules)
+  meet.read_listed(entries_file, schedule.read(file, rules))
+}
+
 fn run(options: Options) -> Outcome {
   claim never uses programs
   claim never uses files except [files.read]
 
-  // If the entries can't be used, nothing at all is printed.
-  claim if result is :unreadable | :bad_entries { io.printed() == [] }
+  // If either file can't be used, nothing at all is printed.
+  claim if result is :unreadable | :bad_entries | :bad_events { io.printed() == [] }
 
   spec chosen = Rules {
     lanes: options.lanes,
@@ -41,36 +63,61 @@ fn run(options: Options) -> Outcome {
     min_heat: options.min_heat,
   }
 
-  // What's printed is the sheet for the entries that were read and the organizer's settings.
+  // What's printed is the sheet for the files that were named and the organizer's settings.
   claim if result is :printed | :small_heats {
-    any meet.read(entered, given) returned read {
+    any read_meet(entered, listed, given) returned read {
       given == chosen
-        and (any io.Reader.read_all(_, _) returned contents { contents == entered })
-        and io.printed() == sheet.format(meet.seed(read, options.draw), chosen, options.draw).bytes
+        and (any read_file(path) returned contents {
+          path == options.file.path() and contents == entered
+        })
+        and (listed is none) == (options.events is none)
+        and (if options.events is some(events) {
+          any read_file(path) returned contents {
+            path == events.path() and listed is some(file) and contents == file
+          }
+        })
+        and io.printed()
+          == sheet.format(
+            meet.seed(read, options.draw),
+            chosen,
+            options.draw,
+            listed is not none,
+          ).bytes
         and (result is :small_heats)
           == meet.seed(read, options.draw).any(event => event.misses_minimum)
     }
   }
 
-  // There's only no sheet if the file can't be read, its entries are refused or printing fails.
+  // There's only no sheet if a file can't be read, a file is refused or printing fails.
   claim (result is :unreadable) == (io.reader_or_stdin failed _ or io.Reader.read_all failed _)
-  claim (result is :bad_entries) == meet.read failed _
+  claim (result is :bad_events) == schedule.read failed _
+  claim (result is :bad_entries) == (meet.read failed _ or meet.read_listed failed _)
   claim (result is :output_lost) == io.with_stdout failed _
 
-  file = io.reader_or_stdin(options.file.path()).read_all() catch e {
+  (entries_file, events_file) = {
+    (read_file(options.file.path()), options.events.map(events => read_file(events.path())))
+  } catch e {
     warn("{e}")
     return :unreadable
   }
 
   rules = Rules { lanes: options.lanes, circle_heats: options.circle, min_heat: options.min_heat }
-  events = meet.read(file, rules) catch bad {
-    for problem in bad.problems { warn("line {problem.line}: {problem.message}") }
-    warn("no sheet was printed")
-    return :bad_entries
+  events = read_meet(entries_file, events_file, rules) catch e {
+    match e {
+      schedule.BadEvents(bad) => {
+        report(bad.problems, "events line")
+        return :bad_events
+      }
+      meet.BadEntries(bad) => {
+        report(bad.problems, "line")
+        return :bad_entries
+      }
+    }
   }
 
   seeded = meet.seed(events, options.draw)
-  io.with_stdout(print => print(sheet.format(seeded, rules, options.draw))) catch e {
+  text = sheet.format(seeded, rules, options.draw, shows_settings: events_file is not none)
+  io.with_stdout(print => print(text)) catch e {
     warn("the sheet is incomplete: {e}")
     return :output_lost
   }

@@ -1,5 +1,5 @@
 // These tests run the real main on a simulated machine.
-import server/scenarios { CommandResult, run_command, start_command }
+import server/scenarios { CommandResult, run_command, start_command, write_file }
 
 const example_entries: Str = embed "../examples/entries.csv"
 const example_sheet: Str = embed "../examples/sheet.txt"
@@ -80,11 +80,15 @@ test "a scratch that changes how the event is spelled redraws nobody" with scena
   })
 }
 
+fn refused(problems: [Str]) -> CommandResult {
+  listed = problems.map(problem => "heats: {problem}\n").join("")
+  CommandResult { exit_code: 1, stderr: "{listed}heats: no sheet was printed\n" }
+}
+
 // Expects these rows to be refused with these problems, and no sheet.
 fn expect_bad_entries(rows: [Str], problems: [Str]) {
-  listed = problems.map(problem => "heats: {problem}\n").join("")
   expect run_command("- --lanes 4 --draw 1 --min-heat 1", input: "{rows.join("\n")}\n")
-    == CommandResult { exit_code: 1, stderr: "{listed}heats: no sheet was printed\n" }
+    == refused(problems)
 }
 
 test "a cell with a line break is refused, at the line where its row begins" with scenarios {
@@ -241,5 +245,172 @@ test "a reader that goes away ends the tool with 141" with scenarios {
     process = start_command("entries.csv --lanes 8 --draw 1")
     process.close_output()
     expect process.wait_for_exit(1m) == 141
+  })
+}
+
+// Runs the command on these two files, in four lanes.
+fn run_meet(entries: Str, events: Str, draw: Int = 1) -> CommandResult {
+  write_file("entries.csv", entries)
+  write_file("events.csv", events)
+  run_command("entries.csv --events events.csv --lanes 4 --draw {draw}")
+}
+
+test "each listed event is seeded by its own settings, in the file's order" with scenarios {
+  with_tool(() => {
+    entries = """
+      event,name,team,time
+      Girls 50 Free,Ada,Otters,28.00
+      Girls 50 Free,Bea,Marlins,28.50
+      Girls 50 Free,Cora,Otters,29.00
+      Girls 50 Free,Dina,Marlins,29.50
+      Girls 50 Free,Elsa,Otters,30.00
+      Girls 50 Free,Fay,Marlins,30.50
+      Girls 50 Free,Gita,Otters,31.00
+      Girls 50 Back,Ada,Otters,32.00
+      Girls 50 Back,Bea,Marlins,32.50
+      Girls 50 Back,Cora,Otters,33.00
+      Girls 50 Back,Dina,Marlins,33.50
+      Girls 50 Back,Elsa,Otters,34.00
+      Girls 50 Back,Fay,Marlins,34.50
+      Girls 50 Back,Gita,Otters,35.00
+      Girls 25 Fly,Ada,Otters,15.00
+      Girls 25 Fly,Bea,Marlins,16.00
+      Girls 25 Fly,Cora,Otters,17.00
+      """
+    events = """
+      event,lanes,circle,min-heat,notes
+      Girls 50 Free,,,,prelims
+      Girls 50 Back,,1,,timed final
+      Girls 25 Fly,2,0,1,
+      """
+    expect run_meet(entries, events) == CommandResult {
+      stdout: """
+        HEAT SHEET
+        4 lanes, 3 heats circle seeded, minimum heat size 3, draw 1
+
+        Girls 50 Free
+        =============
+        4 lanes, 3 heats circle seeded, minimum heat size 3
+        Heat  Lane  Name  Team      Time
+           1     1  Fay   Marlins  30.50
+           1     2  Bea   Marlins  28.50
+           1     3  Dina  Marlins  29.50
+
+           2     1  Elsa  Otters   30.00
+           2     2  Ada   Otters   28.00
+           2     3  Cora  Otters   29.00
+           2     4  Gita  Otters   31.00
+
+        Girls 50 Back
+        =============
+        4 lanes, 1 heat circle seeded, minimum heat size 3
+        Heat  Lane  Name  Team      Time
+           1     1  Gita  Otters   35.00
+           1     2  Elsa  Otters   34.00
+           1     3  Fay   Marlins  34.50
+
+           2     1  Cora  Otters   33.00
+           2     2  Ada   Otters   32.00
+           2     3  Bea   Marlins  32.50
+           2     4  Dina  Marlins  33.50
+
+        Girls 25 Fly
+        ============
+        2 lanes, 0 heats circle seeded, minimum heat size 1
+        Heat  Lane  Name  Team      Time
+           1     1  Cora  Otters   17.00
+
+           2     1  Ada   Otters   15.00
+           2     2  Bea   Marlins  16.00
+
+        """,
+    }
+  })
+}
+
+test "an event that nobody entered is printed, and doesn't miss the minimum" with scenarios {
+  with_tool(() => {
+    expect run_meet("event,name,time\nB,Ann,NT\n", "event,min-heat\nA,\nB,1\n") == CommandResult {
+      stdout: """
+        HEAT SHEET
+        4 lanes, 3 heats circle seeded, minimum heat size 3, draw 1
+
+        A
+        =
+        4 lanes, 3 heats circle seeded, minimum heat size 3
+        No entries.
+
+        B
+        =
+        4 lanes, 3 heats circle seeded, minimum heat size 1
+        Heat  Lane  Name  Team  Time
+           1     2  Ann           NT
+
+        """,
+    }
+  })
+}
+
+test "a warning gives the event's own minimum and spelling" with scenarios {
+  with_tool(() => {
+    ran = run_meet("event,name,time\n50 FREE,Ann,NT\n", "event,min-heat\n50 free,2\n")
+    expect ran.exit_code == 3
+    expect ran.stderr
+      == "heats: 50 free: a minimum heat size of 2 is impossible with 1 entrant in 1 heat\n"
+  })
+}
+
+const three_entries = """
+  event,name,team,time
+  50 Free,Ada,Otters,29.00
+  50 Free,Bea,Marlins,30.00
+  50 Free,Cora,Otters,31.00
+  """
+
+test "an entry for an unlisted event is a bad entry" with scenarios {
+  with_tool(() => {
+    expect run_meet("{three_entries}\n50 Fere,Dina,Marlins,32.00\n", "event\n50 Free\n")
+      == refused(["line 5: \"50 Fere\" isn't in the events file"])
+  })
+}
+
+test "a bad events file is reported, and the entries aren't checked" with scenarios {
+  with_tool(() => {
+    entries = each(three_entries, "event,name,time\n50 Free,Ann,soon\n")
+    too_large = "a minimum heat size of 3 is impossible in 2 lanes; set min-heat to 2 or less"
+    expect run_meet(entries, "event,lanes\n50 Free,\n25 Free,2\n")
+      == refused(["events line 3: {too_large}"])
+
+    use = "use event, lanes, circle, min-heat, notes"
+    expect run_meet(entries, "event,circel\n50 Free,1\n")
+      == refused(["events line 1: a column can't be \"circel\"; {use}"])
+  })
+}
+
+test "either file may be standard input, but not both" with scenarios {
+  with_tool(() => {
+    (events, settings) = ("event\n50 Free\n", "--lanes 4 --draw 1")
+    from_files = run_meet(three_entries, events)
+    expect from_files.exit_code == 0
+    expect run_command("entries.csv --events - {settings}", input: events) == from_files
+    expect run_command("- --events events.csv {settings}", input: three_entries) == from_files
+    expect_refusal(
+      "- --events - {settings}",
+      "the entries and --events can't both be standard input (see --help)",
+    )
+  })
+}
+
+test "an unreadable file or a wrong option is refused before either file is checked"
+    with scenarios {
+  with_tool(() => {
+    write_file("bad.csv", "")
+    missing = "\"x\": no such file or folder"
+    expect_refusal("bad.csv --events x --lanes 4 --draw 1", missing)
+    expect_refusal("x --events bad.csv --lanes 4 --draw 1", missing)
+    expect_refusal(
+      "bad.csv --events bad.csv --lanes 2 --draw 1",
+      "the minimum heat size is impossible: set --min-heat to --lanes or less (see --help)",
+    )
   })
 }

@@ -85,6 +85,7 @@ pub fn seed(event: Event, draw: Int) -> SeededEvent {
     }
   }
 
+  claim result.heats.is_empty() == event.entrants.is_empty()
   claim result.misses_minimum
     == any heat in result.heats { heat.starts.size < event.rules.min_heat }
 

@@ -5,32 +5,46 @@ import ./ranking { Entrant }
 import ./seeding { Event, Heat, SeededEvent, Start }
 import ./times
 
-pub fn format(events: [SeededEvent], rules: Rules, draw: Int) -> Text {
-  claim result == heading(rules, draw).bytes + events.flat_map(event => format_event(event).bytes)
+// With `shows_settings`, each event has a line that gives its own.
+pub fn format(
+  events: [SeededEvent],
+  rules: Rules,
+  draw: Int,
+  shows_settings: Bool = false,
+) -> Text {
+  claim result
+    == heading(rules, draw).bytes
+      + events.flat_map(event => format_event(event, shows_settings).bytes)
 
   var sheet = heading(rules, draw)
-  for event in events { sheet += format_event(event) }
+  for event in events { sheet += format_event(event, shows_settings) }
   sheet
 }
 
-// The heading gives the settings, so that anyone with the entries can make the same sheet.
-fn heading(rules: Rules, draw: Int) -> Text {
+// The heading gives the settings, so that anyone with the same files can make the same sheet.
+fn heading(rules: Rules, draw: Int) -> Text { "HEAT SHEET\n{describe_rules(rules)}, draw {draw}\n" }
+
+fn describe_rules(rules: Rules) -> Text {
   lanes = rules.lanes.with_noun("lane", "lanes")
   circle = rules.circle_heats.with_noun("heat", "heats")
-  "HEAT SHEET\n{lanes}, {circle} circle seeded, minimum heat size {rules.min_heat}, draw {draw}\n"
+  "{lanes}, {circle} circle seeded, minimum heat size {rules.min_heat}"
 }
 
-fn format_event(event: SeededEvent) -> Text {
-  // An event is under its own title, with a note exactly when it misses the minimum.
-  spec top = underlined(event.title).bytes
-  spec body = format_rows(swimmer_rows(event.heats)).bytes
-  claim if event.misses_minimum {
-    result == top + note(event).bytes + body
+const no_entries = "No entries.\n"
+
+fn format_event(event: SeededEvent, shows_settings: Bool) -> Text {
+  // An event is under its own title and settings, with a note exactly when it misses the minimum.
+  spec top = underlined(event.title).bytes + if shows_settings { settings(event).bytes } else { [] }
+  spec notes = if event.misses_minimum { note(event).bytes } else { [] }
+  claim if event.heats.is_empty() {
+    result == top + no_entries.bytes
   } else {
-    result == top + body
+    result == top + notes + format_rows(swimmer_rows(event.heats)).bytes
   }
 
   var text = underlined(event.title)
+  if shows_settings { text += settings(event) }
+  if event.heats.is_empty() { return text + no_entries }
   if event.misses_minimum { text += note(event) }
   text + format_rows(swimmer_rows(event.heats))
 }
@@ -40,6 +54,8 @@ fn underlined(title: Str) -> Text {
 
   "\n{title}\n{"=".repeat(unicode.display_width(title))}\n"
 }
+
+fn settings(event: SeededEvent) -> Text { "{describe_rules(event.rules)}\n" }
 
 fn note(event: SeededEvent) -> Text { "Note: {describe_shortfall(event)}.\n" }
 
