@@ -5,8 +5,15 @@ import ./lanes { LaneCount }
 pub type HeatCount = Int where it >= 0, "can't be negative"
 pub type HeatSize = Int where it >= 1, "must be at least 1"
 
+pub type Order = slowest_first | fastest_first
+
 // What the organizer chose.
-pub data Rules { lanes: LaneCount, circle_heats: HeatCount, min_heat: HeatSize }
+pub data Rules {
+  lanes: LaneCount,
+  circle_heats: HeatCount,
+  min_heat: HeatSize,
+  order: Order = :slowest_first,
+}
 
 // Returns the organizer's minimum if this many swimmers can meet it, and otherwise the largest
 // minimum that they can.
@@ -32,8 +39,8 @@ spec fn is_in_time_order<T: Exact>(heats: [List<T>], ranked: [T]) -> Bool {
   }
 }
 
-// Divides `ranked`, which is fastest first, into as few heats as the lanes allow. Returns them in
-// the order that they swim, each with its fastest swimmer first.
+// Divides `ranked`, which is fastest first, into as few heats as the lanes allow. Returns them
+// slowest first, whatever order they're to swim in, each with its fastest swimmer first.
 pub fn divide<T: Copy>(ranked: [T], rules: Rules) -> List<List<T>> {
   claim result.size == ranked.size.ceil_div(rules.lanes)
   claim every swimmer: T {

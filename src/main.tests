@@ -381,7 +381,7 @@ test "a bad events file is reported, and the entries aren't checked" with scenar
     expect run_meet(entries, "event,lanes\n50 Free,\n25 Free,2\n")
       == refused(["events line 3: {too_large}"])
 
-    use = "use event, lanes, circle, min-heat, notes"
+    use = "use event, lanes, circle, min-heat, order, notes"
     expect run_meet(entries, "event,circel\n50 Free,1\n")
       == refused(["events line 1: a column can't be \"circel\"; {use}"])
   })
@@ -412,5 +412,27 @@ test "an unreadable file or a wrong option is refused before either file is chec
       "bad.csv --events bad.csv --lanes 2 --draw 1",
       "the minimum heat size is impossible: set --min-heat to --lanes or less (see --help)",
     )
+  })
+}
+
+test "an event that's swum fastest first says so, and has the fastest in heat 1" with scenarios {
+  with_tool(() => {
+    events = "event,lanes,min-heat,order\n50 Free,2,1,fastest first\n"
+    expect run_meet(three_entries, events) == CommandResult {
+      stdout: """
+        HEAT SHEET
+        4 lanes, 3 heats circle seeded, minimum heat size 3, draw 1
+
+        50 Free
+        =======
+        2 lanes, 3 heats circle seeded, minimum heat size 1, fastest first
+        Heat  Lane  Name  Team      Time
+           1     1  Ada   Otters   29.00
+           1     2  Cora  Otters   31.00
+
+           2     1  Bea   Marlins  30.00
+
+        """,
+    }
   })
 }

@@ -1,6 +1,6 @@
 // Reads the events file, which is CSV with a header row, and a row for each of the meet's events.
 import csv
-import ./heats { Rules }
+import ./heats { Order, Rules }
 import ./names
 import ./rows { Problem, next_row }
 
@@ -9,7 +9,7 @@ pub data Listing { title: Text, rules: Rules }
 // The problems are in line order.
 pub data BadEvents { problems: List<Problem> }
 
-const settings: List<Text> = ["lanes", "circle", "min-heat"]
+const settings: List<Text> = ["lanes", "circle", "min-heat", "order"]
 
 // Returns the events in the file's order. `usual` stands in for a blank cell or a missing column.
 pub fn read(file: [u8], usual: Rules) -> List<Listing> {
@@ -137,7 +137,19 @@ fn Row.rules(self, usual: Rules) -> Rules {
     fail Problem { line: @line, message }
   }
 
-  Rules { lanes, circle_heats, min_heat }
+  Rules { lanes, circle_heats, min_heat, order: @order() }
+}
+
+fn Row.order(self) -> Order {
+  typed = @setting("order") else return :slowest_first
+  match names.key(typed) {
+    "slowest first" => :slowest_first
+    "fastest first" => :fastest_first
+    else => {
+      message = "order can't be \"{typed}\"; write slowest first or fastest first"
+      fail Problem { line: @line, message }
+    }
+  }
 }
 
 // Returns what shows in a setting's cell, or none if it's blank.

@@ -42,6 +42,18 @@ test "a number that its option wouldn't take is refused" {
     == ["2: {column} can't be \"{typed}\"; write a whole number from {least} up"]
 }
 
+test "the order is slowest first unless it's fastest first, in any case" {
+  file = "event,order\nA,\nB,Slowest first\nC,fastest first\nD, FASTEST  First\n"
+  expect read(file, usual).map(listing => listing.rules.order)
+    == [:slowest_first, :slowest_first, :fastest_first, :fastest_first]
+}
+
+test "any other order is refused" {
+  typed = each("fastest", "fastestfirst", "fastest-first", "fastest last", "1")
+  expect problems("event,order\nA,{typed}")
+    == ["2: order can't be \"{typed}\"; write slowest first or fastest first"]
+}
+
 test "a minimum above the lanes is refused, wherever either number came from" {
   expect problems("event,lanes,min-heat\nA,2,\nB,,9\nC,1,2\nD,3,\nE,,8\nF,9,9\n") == [
     "2: a minimum heat size of 3 is impossible in 2 lanes; set min-heat to 2 or less",
@@ -83,7 +95,7 @@ test "every row that the entries' rules refuse is reported, with its line" {
 }
 
 test "an unknown column is refused, whatever the separator" {
-  use = "use event, lanes, circle, min-heat, notes"
+  use = "use event, lanes, circle, min-heat, order, notes"
   expect problems("event,circel,min heat,\nA,1,1,\n".replace(",", each(",", ";", "\t", "|")))
     == ["1: a column can't be \"circel\", \"min heat\", \"\"; {use}"]
 }

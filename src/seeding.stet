@@ -58,6 +58,11 @@ spec fn Heat.has_nobody_faster_than(self, other: Heat) -> Bool {
   }
 }
 
+// Where a heat is in the running order, if it's at `at` when the slowest swim first.
+spec fn SeededEvent.position(self, at: Int) -> Int {
+  if @rules.order is :fastest_first { @heats.size - 1 - at } else { at }
+}
+
 pub fn seed(event: Event, draw: Int) -> SeededEvent {
   claim result.title == event.title and result.rules == event.rules
   claim every entrant: Entrant {
@@ -68,20 +73,33 @@ pub fn seed(event: Event, draw: Int) -> SeededEvent {
   claim every heat in result.heats { heat.has_fastest_in_center(event.rules.lanes) }
   claim every heat in result.heats { heat.fills_from_center(event.rules.lanes) }
 
-  // The heats are those of `divide`, in the same order, so its claims hold for them too.
+  // The heats are those of `divide`, in the same order or in reverse, so its claims hold for them
+  // too.
   spec planned = heats.divide(ranking.rank(event.entrants, event.title, draw), event.rules)
   claim result.heats.size == planned.size
   claim every at, heat in result.heats {
-    every entrant: Entrant { heat.times_entered(entrant) == planned[at].count_of(entrant) }
+    every entrant: Entrant {
+      heat.times_entered(entrant) == planned[result.position(at)].count_of(entrant)
+    }
   }
 
   // Lanes go by rank, so the draw settles a tie for lanes as it does for heats.
-  claim every at, heat in result.heats { heat.has_lanes_by_rank(planned[at], event.rules.lanes) }
+  claim every at, heat in result.heats {
+    heat.has_lanes_by_rank(planned[result.position(at)], event.rules.lanes)
+  }
 
-  // Outside the circle, nobody swims in an earlier heat than a slower swimmer.
+  // Outside the circle, nobody is seeded into an earlier heat than a slower swimmer.
   claim every at in 0..result.heats.size - event.rules.circle_heats {
     every later in at + 1..result.heats.size {
-      result.heats[at].has_nobody_faster_than(result.heats[later])
+      result.heats[result.position(at)].has_nobody_faster_than(result.heats[result.position(later)])
+    }
+  }
+
+  // Nobody is faster than the best swimmer of the last heat, or of heat 1 if the fastest swim
+  // first.
+  claim if not result.heats.is_empty() {
+    any best in result.heats[result.position(result.heats.size - 1)].starts {
+      every entrant in event.entrants { not is_faster(entrant, best.entrant) }
     }
   }
 
@@ -102,10 +120,13 @@ pub fn seed(event: Event, draw: Int) -> SeededEvent {
   proof circle_is_fastest_first(ranked, rules)
   proof early_heats_are_slower(ranked, rules)
 
+  var running_order = divided.map(swimmers => give_out_lanes(swimmers, rules.lanes))
+  if rules.order is :fastest_first { running_order.reverse() }
+
   SeededEvent {
     title: event.title,
     rules,
-    heats: divided.map(swimmers => give_out_lanes(swimmers, rules.lanes)),
+    heats: running_order,
     misses_minimum: divided.any(swimmers => swimmers.size < rules.min_heat),
   }
 }

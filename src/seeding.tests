@@ -22,3 +22,9 @@ test "an event too small for the minimum is seeded, and marked" {
   expect describe(seeded) == ["3:1 4:2"]
   expect seeded.misses_minimum
 }
+
+test "fastest first reverses the heats after the minimum is met, and keeps their lanes" {
+  event = Event { ..event_of(14), rules: Rules { ..six_lanes, order: :fastest_first } }
+  expect describe(seed(event, draw: 1))
+    == ["1:9 2:5 3:1 4:3 5:7 6:11", "1:10 2:6 3:2 4:4 5:8", "2:14 3:12 4:13"]
+}

@@ -55,7 +55,11 @@ fn underlined(title: Str) -> Text {
   "\n{title}\n{"=".repeat(unicode.display_width(title))}\n"
 }
 
-fn settings(event: SeededEvent) -> Text { "{describe_rules(event.rules)}\n" }
+fn settings(event: SeededEvent) -> Text {
+  var line = describe_rules(event.rules)
+  if event.rules.order is :fastest_first { line += ", fastest first" }
+  line + "\n"
+}
 
 fn note(event: SeededEvent) -> Text { "Note: {describe_shortfall(event)}.\n" }
 
