@@ -381,7 +381,7 @@ test "a bad events file is reported, and the entries aren't checked" with scenar
     expect run_meet(entries, "event,lanes\n50 Free,\n25 Free,2\n")
       == refused(["events line 3: {too_large}"])
 
-    use = "use event, lanes, circle, min-heat, order, notes"
+    use = "use event, lanes, circle, min-heat, order, limit, notes"
     expect run_meet(entries, "event,circel\n50 Free,1\n")
       == refused(["events line 1: a column can't be \"circel\"; {use}"])
   })
@@ -434,5 +434,172 @@ test "an event that's swum fastest first says so, and has the fastest in heat 1"
 
         """,
     }
+  })
+}
+
+test "a limit leaves the slowest as alternates, after heats that are swum in reverse"
+    with scenarios {
+  with_tool(() => {
+    entries = """
+      event,name,team,time
+      800 Free,Ada,Otters,9:30.00
+      800 Free,Bea,Marlins,9:33.00
+      800 Free,Cora,Otters,9:36.00
+      800 Free,Dina,Marlins,9:39.00
+      800 Free,Elsa,Otters,9:42.00
+      800 Free,Fay,Marlins,9:45.00
+      800 Free,Gita,Otters,9:48.00
+      800 Free,Hana,Marlins,9:51.00
+      800 Free,Ines,Otters,9:54.00
+      800 Free,Jo,Marlins,NT
+      """
+    events = """
+      event,circle,order,limit
+      800 Free,1,Fastest First,9
+      """
+    expect run_meet(entries, events) == CommandResult {
+      stdout: """
+        HEAT SHEET
+        4 lanes, 3 heats circle seeded, minimum heat size 3, draw 1
+
+        800 Free
+        ========
+        4 lanes, 1 heat circle seeded, minimum heat size 3, fastest first, limit 9
+         Heat  Lane  Name  Team        Time
+            1     1  Cora  Otters   9:36.00
+            1     2  Ada   Otters   9:30.00
+            1     3  Bea   Marlins  9:33.00
+
+            2     1  Fay   Marlins  9:45.00
+            2     2  Dina  Marlins  9:39.00
+            2     3  Elsa  Otters   9:42.00
+
+            3     1  Ines  Otters   9:54.00
+            3     2  Gita  Otters   9:48.00
+            3     3  Hana  Marlins  9:51.00
+
+        Alt 1        Jo    Marlins       NT
+
+        """,
+    }
+  })
+}
+
+test "a tie at the limit is drawn and noted, and the exit code is still 0" with scenarios {
+  with_tool(() => {
+    entries = """
+      event,name,team,time
+      400 IM,Ada,Otters,5:00.00
+      400 IM,Bea,Marlins,5:01.00
+      400 IM,Cora,Otters,5:02.00
+      400 IM,Dina,Marlins,5:03.00
+      400 IM,Elsa,Otters,5:03.00
+      400 IM,Fay,Marlins,5:03.00
+      400 IM,Gita,Otters,NT
+      """
+    events = """
+      event,limit
+      400 IM,4
+      """
+    expect run_meet(entries, events, draw: 2027) == CommandResult {
+      stdout: """
+        HEAT SHEET
+        4 lanes, 3 heats circle seeded, minimum heat size 3, draw 2027
+
+        400 IM
+        ======
+        4 lanes, 3 heats circle seeded, minimum heat size 3, limit 4
+        Note: the draw decided who made the limit.
+         Heat  Lane  Name  Team        Time
+            1     1  Cora  Otters   5:02.00
+            1     2  Ada   Otters   5:00.00
+            1     3  Bea   Marlins  5:01.00
+            1     4  Elsa  Otters   5:03.00
+
+        Alt 1        Dina  Marlins  5:03.00
+        Alt 2        Fay   Marlins  5:03.00
+        Alt 3        Gita  Otters        NT
+
+        """,
+    }
+  })
+}
+
+test "the minimum counts only the swimmers who have lanes" with scenarios {
+  with_tool(() => {
+    entries = """
+      event,name,team,time
+      women’s  200 fly,Ada,Otters,2:30.00
+      women’s  200 fly,Bea,Marlins,2:31.00
+      women’s  200 fly,Cora,Otters,2:32.00
+      women’s  200 fly,Dina,Marlins,2:33.00
+      women’s  200 fly,Elsa,Otters,2:34.00
+      women’s  200 fly,Fay,Marlins,2:35.00
+      50 Free,Ada,Otters,29.00
+      50 Free,Bea,Marlins,30.00
+      50 Free,Cora,Otters,NT
+      """
+    write_file("entries.csv", entries)
+    events = "Limit;Event\n5;Women's 200 Fly\n;Men's 200 Fly\n3;50 Free\n"
+    shortfall = "a minimum heat size of 3 is impossible with 5 entrants in 2 heats"
+    expect run_command("entries.csv --events - --lanes 4 --draw 1", input: events)
+      == CommandResult {
+        exit_code: 3,
+        stdout: """
+          HEAT SHEET
+          4 lanes, 3 heats circle seeded, minimum heat size 3, draw 1
+
+          Women's 200 Fly
+          ===============
+          4 lanes, 3 heats circle seeded, minimum heat size 3, limit 5
+          Note: {shortfall}.
+           Heat  Lane  Name  Team        Time
+              1     2  Bea   Marlins  2:31.00
+              1     3  Dina  Marlins  2:33.00
+
+              2     1  Elsa  Otters   2:34.00
+              2     2  Ada   Otters   2:30.00
+              2     3  Cora  Otters   2:32.00
+
+          Alt 1        Fay   Marlins  2:35.00
+
+          Men's 200 Fly
+          =============
+          4 lanes, 3 heats circle seeded, minimum heat size 3
+          No entries.
+
+          50 Free
+          =======
+          4 lanes, 3 heats circle seeded, minimum heat size 3, limit 3
+          Heat  Lane  Name  Team      Time
+             1     1  Cora  Otters      NT
+             1     2  Ada   Otters   29.00
+             1     3  Bea   Marlins  30.00
+
+          """,
+        stderr: "heats: Women's 200 Fly: {shortfall}\n",
+      }
+  })
+}
+
+test "the note on the minimum comes before the note on the limit" with scenarios {
+  with_tool(() => {
+    ran = run_meet("event,name,time\nA,Ann,NT\nA,Bo,NT\n", "event,limit\nA,1\n")
+    expect ran.exit_code == 3
+    expect ran.stdout.lines()[5..8] == [
+      "4 lanes, 3 heats circle seeded, minimum heat size 3, limit 1",
+      "Note: a minimum heat size of 3 is impossible with 1 entrant in 1 heat.",
+      "Note: the draw decided who made the limit.",
+    ]
+  })
+}
+
+test "all of an events file's problems are listed" with scenarios {
+  with_tool(() => {
+    entries = three_entries.replace("50 Free", "11-12 Free")
+    expect run_meet(entries, "event,limit\n11-12 Free,0\n50 Back,\n50 BACK,\n") == refused([
+      "events line 2: limit can't be \"0\"; write a whole number from 1 up",
+      "events line 4: 50 BACK is already listed, on line 3",
+    ])
   })
 }

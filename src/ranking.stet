@@ -23,7 +23,7 @@ pub spec fn are_different_swimmers(entrants: [Entrant]) -> Bool {
 }
 
 // The whole order of an event: by time, and then by the draw.
-spec fn ranks_ahead(a: Entrant, b: Entrant, event_key: Str, draw: Int) -> Bool {
+pub spec fn ranks_ahead(a: Entrant, b: Entrant, event_key: Str, draw: Int) -> Bool {
   opaque
   if a.time != b.time { return is_faster(a, b) }
 

@@ -9,7 +9,7 @@ pub data Listing { title: Text, rules: Rules }
 // The problems are in line order.
 pub data BadEvents { problems: List<Problem> }
 
-const settings: List<Text> = ["lanes", "circle", "min-heat", "order"]
+const settings: List<Text> = ["lanes", "circle", "min-heat", "order", "limit"]
 
 // Returns the events in the file's order. `usual` stands in for a blank cell or a missing column.
 pub fn read(file: [u8], usual: Rules) -> List<Listing> {
@@ -137,7 +137,7 @@ fn Row.rules(self, usual: Rules) -> Rules {
     fail Problem { line: @line, message }
   }
 
-  Rules { lanes, circle_heats, min_heat, order: @order() }
+  Rules { lanes, circle_heats, min_heat, order: @order(), limit: @number("limit", least: 1) }
 }
 
 fn Row.order(self) -> Order {

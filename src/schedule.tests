@@ -35,8 +35,8 @@ test "a number is read as an option's is" {
   expect read("event,lanes\nA,{each("6", "+6", "06", " 6\u{200b} ")}", usual)[0].rules.lanes == 6
 }
 
-test "a number that its option wouldn't take is refused" {
-  (column, least) = each(("lanes", 1), ("circle", 0), ("min-heat", 1))
+test "a number that isn't allowed is refused" {
+  (column, least) = each(("lanes", 1), ("circle", 0), ("min-heat", 1), ("limit", 1))
   typed = each("{least - 1}", "6.0", "six", "6 6", "9223372036854775808")
   expect problems("event,{column}\nA,{typed}")
     == ["2: {column} can't be \"{typed}\"; write a whole number from {least} up"]
@@ -46,6 +46,11 @@ test "the order is slowest first unless it's fastest first, in any case" {
   file = "event,order\nA,\nB,Slowest first\nC,fastest first\nD, FASTEST  First\n"
   expect read(file, usual).map(listing => listing.rules.order)
     == [:slowest_first, :slowest_first, :fastest_first, :fastest_first]
+}
+
+test "a blank limit is none, and a limit may be below the minimum" {
+  expect read("event,limit\nA,\nB,1\nC,12\n", usual).map(listing => listing.rules.limit)
+    == [none, 1, 12]
 }
 
 test "any other order is refused" {
@@ -95,7 +100,7 @@ test "every row that the entries' rules refuse is reported, with its line" {
 }
 
 test "an unknown column is refused, whatever the separator" {
-  use = "use event, lanes, circle, min-heat, order, notes"
+  use = "use event, lanes, circle, min-heat, order, limit, notes"
   expect problems("event,circel,min heat,\nA,1,1,\n".replace(",", each(",", ";", "\t", "|")))
     == ["1: a column can't be \"circel\", \"min heat\", \"\"; {use}"]
 }

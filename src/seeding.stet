@@ -1,7 +1,8 @@
 // Seeds one event: ranks its entrants, divides them into heats and gives out the lanes.
 import ./heats { Rules }
 import ./lanes { LaneCount, off_center }
-import ./ranking { Entrant, is_faster }
+import ./names
+import ./ranking { Entrant, is_faster, ranks_ahead }
 
 pub data Event { title: Text, rules: Rules, entrants: List<Entrant> }
 
@@ -10,8 +11,14 @@ pub data Start { lane: Int, entrant: Entrant }
 // Its starts are in lane order.
 pub data Heat { starts: List<Start> }
 
-// Its heats are in the order that they swim.
-pub data SeededEvent { title: Text, rules: Rules, heats: List<Heat>, misses_minimum: Bool }
+pub data SeededEvent {
+  title: Text,
+  rules: Rules,
+  heats: List<Heat>,               // in the order that they swim
+  alternates: List<Entrant> = [],  // in rank order
+  misses_minimum: Bool,
+  has_tie_at_limit: Bool = false,
+}
 
 pub spec fn Heat.times_entered(self, entrant: Entrant) -> Int {
   @starts.count(start => start.entrant == entrant)
@@ -66,8 +73,30 @@ spec fn SeededEvent.position(self, at: Int) -> Int {
 pub fn seed(event: Event, draw: Int) -> SeededEvent {
   claim result.title == event.title and result.rules == event.rules
   claim every entrant: Entrant {
-    result.heats.sum(heat => heat.times_entered(entrant)) == event.entrants.count_of(entrant)
+    result.heats.sum(heat => heat.times_entered(entrant)) + result.alternates.count_of(entrant)
+      == event.entrants.count_of(entrant)
   }
+
+  // Only those who rank outside the limit are alternates, and they stay in rank order.
+  spec in_order = ranking.rank(event.entrants, event.title, draw)
+  spec swimming = min(event.entrants.size, event.rules.limit else event.entrants.size)
+  claim result.alternates == in_order[swimming..]
+
+  // Nobody is left out for a slower swimmer, or for one who lost the draw to them.
+  claim every alternate in result.alternates {
+    every heat in result.heats {
+      every start in heat.starts {
+        not is_faster(alternate, start.entrant)
+          and not ranks_ahead(alternate, start.entrant, names.key(event.title), draw)
+      }
+    }
+  }
+
+  // The tie is marked exactly when someone has a lane with the first alternate's time.
+  claim result.has_tie_at_limit
+    == (result.alternates.first() is some(first) and any heat in result.heats {
+      any start in heat.starts { start.entrant.time == first.time }
+    })
 
   claim every heat in result.heats { heat.fits_pool(event.rules.lanes) }
   claim every heat in result.heats { heat.has_fastest_in_center(event.rules.lanes) }
@@ -75,7 +104,7 @@ pub fn seed(event: Event, draw: Int) -> SeededEvent {
 
   // The heats are those of `divide`, in the same order or in reverse, so its claims hold for them
   // too.
-  spec planned = heats.divide(ranking.rank(event.entrants, event.title, draw), event.rules)
+  spec planned = heats.divide(in_order[..swimming], event.rules)
   claim result.heats.size == planned.size
   claim every at, heat in result.heats {
     every entrant: Entrant {
@@ -110,15 +139,16 @@ pub fn seed(event: Event, draw: Int) -> SeededEvent {
   // The minimum is only missed if no number of heats could meet it.
   claim if result.misses_minimum {
     every count: Size {
-      not (count * event.rules.min_heat <= event.entrants.size <= count * event.rules.lanes)
+      not (count * event.rules.min_heat <= swimming <= count * event.rules.lanes)
     }
   }
 
   rules = event.rules
   ranked = ranking.rank(event.entrants, event.title, draw)
-  divided = heats.divide(ranked, rules)
-  proof circle_is_fastest_first(ranked, rules)
-  proof early_heats_are_slower(ranked, rules)
+  cut = min(ranked.size, rules.limit else ranked.size)
+  divided = heats.divide(ranked[..cut], rules)
+  proof circle_is_fastest_first(ranked[..cut], rules)
+  proof early_heats_are_slower(ranked[..cut], rules)
 
   var running_order = divided.map(swimmers => give_out_lanes(swimmers, rules.lanes))
   if rules.order is :fastest_first { running_order.reverse() }
@@ -127,7 +157,9 @@ pub fn seed(event: Event, draw: Int) -> SeededEvent {
     title: event.title,
     rules,
     heats: running_order,
+    alternates: ranked[cut..],
     misses_minimum: divided.any(swimmers => swimmers.size < rules.min_heat),
+    has_tie_at_limit: cut < ranked.size and ranked[cut - 1].time == ranked[cut].time,
   }
 }
 

@@ -31,22 +31,25 @@ fn describe_rules(rules: Rules) -> Text {
 }
 
 const no_entries = "No entries.\n"
+const tie_note = "Note: the draw decided who made the limit.\n"
 
 fn format_event(event: SeededEvent, shows_settings: Bool) -> Text {
-  // An event is under its own title and settings, with a note exactly when it misses the minimum.
+  // An event is under its own title and settings, with just the notes that apply to it.
   spec top = underlined(event.title).bytes + if shows_settings { settings(event).bytes } else { [] }
-  spec notes = if event.misses_minimum { note(event).bytes } else { [] }
+  spec notes = (if event.misses_minimum { note(event).bytes } else { [] })
+    + if event.has_tie_at_limit { tie_note.bytes } else { [] }
   claim if event.heats.is_empty() {
     result == top + no_entries.bytes
   } else {
-    result == top + notes + format_rows(swimmer_rows(event.heats)).bytes
+    result == top + notes + format_rows(table_rows(event)).bytes
   }
 
   var text = underlined(event.title)
   if shows_settings { text += settings(event) }
   if event.heats.is_empty() { return text + no_entries }
   if event.misses_minimum { text += note(event) }
-  text + format_rows(swimmer_rows(event.heats))
+  if event.has_tie_at_limit { text += tie_note }
+  text + format_rows(table_rows(event))
 }
 
 fn underlined(title: Str) -> Text {
@@ -58,6 +61,7 @@ fn underlined(title: Str) -> Text {
 fn settings(event: SeededEvent) -> Text {
   var line = describe_rules(event.rules)
   if event.rules.order is :fastest_first { line += ", fastest first" }
+  if event.rules.limit is some(limit) { line += ", limit {limit}" }
   line + "\n"
 }
 
@@ -98,6 +102,42 @@ spec fn show_exactly(rows: [List<Text>], wanted: [Slot]) -> Bool {
   filled.size == wanted.size and every at, slot in wanted { shows(filled[at], slot) }
 }
 
+spec fn shows_alternate(row: [Text], place: Int, entrant: Entrant) -> Bool {
+  row.size == 5
+    and row[0] == "Alt ".bytes + signed_decimal(place)
+    and row[1] == ""
+    and row[2] == entrant.name
+    and row[3] == entrant.team
+    and row[4] == times.format(entrant.time)
+}
+
+// True if the table has the heats' rows, and then, if there are alternates, a blank row and one for
+// each of them.
+spec fn show_event(rows: [List<Text>], event: SeededEvent) -> Bool {
+  if event.alternates.is_empty() { return show_exactly(rows, lineup(event.heats)) }
+
+  gap = rows.size - event.alternates.size - 1
+  gap >= 0
+    and show_exactly(rows[..gap], lineup(event.heats))
+    and rows[gap].is_empty()
+    and every at, entrant in event.alternates {
+      shows_alternate(rows[gap + 1 + at], at + 1, entrant)
+    }
+}
+
+fn table_rows(event: SeededEvent) -> List<List<Text>> {
+  claim show_event(result, event)
+
+  var rows = swimmer_rows(event.heats)
+  if not event.alternates.is_empty() { rows.push([]) }
+  for at, entrant in event.alternates { rows.push(row_for("Alt {at + 1}", "", entrant)) }
+  rows
+}
+
+fn row_for(take heat: Text, take lane: Text, entrant: Entrant) -> List<Text> {
+  [heat, lane, entrant.name, entrant.team, times.format(entrant.time)]
+}
+
 // Every row has its heat, so that a search for a swimmer's name finds both heat and lane.
 fn swimmer_rows(heats: [Heat]) -> List<List<Text>> {
   claim show_exactly(result, lineup(heats))
@@ -110,14 +150,7 @@ fn swimmer_rows(heats: [Heat]) -> List<List<Text>> {
     for done, start in heat.starts {
       invariant show_exactly(rows, lineup(heats[..at]) + slots(at + 1, heat.starts[..done]))
 
-      entrant = start.entrant
-      rows.push([
-        "{at + 1}",
-        "{start.lane}",
-        entrant.name,
-        entrant.team,
-        times.format(entrant.time),
-      ])
+      rows.push(row_for("{at + 1}", "{start.lane}", start.entrant))
     }
   }
 
@@ -134,16 +167,18 @@ fn format_rows(take rows: List<List<Text>>) -> Text {
   unicode.format_table(rows, alignments)
 }
 
-// Each of an event's entrants has exactly one row, and nobody else has any.
+// Each of an event's entrants has exactly one row, in a heat or as an alternate, and nobody else
+// has any.
 pub proof fn everyone_has_one_row(event: Event, draw: Int, entrant: Entrant) {
   require ranking.are_different_swimmers(event.entrants)
 
-  spec heats = seeding.seed(event, draw).heats
-  claim show_exactly(swimmer_rows(heats), lineup(heats))
-  claim lineup(heats).count(slot => slot.entrant == entrant)
+  spec seeded = seeding.seed(event, draw)
+  claim show_event(table_rows(seeded), seeded)
+  claim lineup(seeded.heats).count(slot => slot.entrant == entrant)
+      + seeded.alternates.count_of(entrant)
     == if event.entrants.has(entrant) { 1 } else { 0 }
 
-  lineup_has_every_start(heats, entrant)
+  lineup_has_every_start(seeded.heats, entrant)
   prove event.entrants.count_of(entrant) <= 1
 }
 
