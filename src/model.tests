@@ -5,6 +5,7 @@ import random
 import sha256
 import ./heats { Rules }
 import ./meet
+import ./schedule
 import ./sheet
 
 // Swimmers are named by their rank, and 0 is the fastest.
@@ -107,54 +108,94 @@ data Swimmer {
   team_spelling: Spelling,
 }
 
+// Returns the words of each line that an event should have below its title and settings.
+fn model_event(race: Race, swimmers: [Swimmer], rules: Rules, draw: Int) -> List<Text> {
+  var ranked = swimmers
+    .filter(swimmer => swimmer.race == race)
+    .sorted_by(
+      swimmer => (
+        Int(swimmer.pace),
+        codec.hex(sha256.sha256("{draw}\n{race.title}\n{swimmer.name}\n{swimmer.team}")),
+      )
+    )
+  if ranked.is_empty() { return ["No entries."] }
+
+  var alternates = List<Swimmer>()
+  while rules.limit is some(limit) and ranked.size > limit {
+    alternates.insert(0, ranked.remove(ranked.size - 1))
+  }
+
+  var model = model_heats(ranked.size, rules), lines = List<Text>()
+  if rules.order is :fastest_first { model.reverse() }
+  if model.any(heat => heat.size < rules.min_heat) { lines.push("Note") }
+  if alternates.first()?.pace == ranked.last()?.pace { lines.push(tie_note) }
+  lines.push("Heat Lane Name Team Time")
+  for at, heat in model {
+    for lane in 1..=rules.lanes {
+      place = model_lanes(rules.lanes).find(lane) else panic("every lane is in the order")
+      rank = heat.get(place) else continue
+      lines.push("{at + 1} {lane} {ranked[rank].shown()}")
+    }
+  }
+
+  for at, swimmer in alternates { lines.push("Alt {at + 1} {swimmer.shown()}") }
+  lines
+}
+
+const tie_note = "Note: the draw decided who made the limit."
+
+fn Swimmer.shown(self) -> Text {
+  "{@name_spelling.shown(@name)} {@team_spelling.shown(@team)} {@pace.text}"
+}
+
 // Returns the words of each line that the sheet should have below its heading.
 fn model_sheet(swimmers: [Swimmer], rules: Rules, draw: Int) -> List<Text> {
   var lines = List<Text>()
   for race in Race.all {
-    ranked = swimmers
-      .filter(swimmer => swimmer.race == race)
-      .sorted_by(
-        swimmer => (
-          Int(swimmer.pace),
-          codec.hex(sha256.sha256("{draw}\n{race.title}\n{swimmer.name}\n{swimmer.team}")),
-        )
-      )
-    if ranked.is_empty() { continue }
+    entered = swimmers.filter(swimmer => swimmer.race == race)
+    if entered.is_empty() { continue }
 
-    model = model_heats(ranked.size, rules)
-    lines.push(ranked.map(swimmer => swimmer.race_spelling.shown(race.title)).sorted()[0])
-    if model.any(heat => heat.size < rules.min_heat) { lines.push("Note") }
-    lines.push("Heat Lane Name Team Time")
-    for at, heat in model {
-      for lane in 1..=rules.lanes {
-        place = model_lanes(rules.lanes).find(lane) else panic("every lane is in the order")
-        rank = heat.get(place) else continue
-        swimmer = ranked[rank]
-        name = swimmer.name_spelling.shown(swimmer.name)
-        team = swimmer.team_spelling.shown(swimmer.team)
-        lines.push("{at + 1} {lane} {name} {team} {swimmer.pace.text}")
-      }
-    }
+    lines.push(entered.map(swimmer => swimmer.race_spelling.shown(race.title)).sorted()[0])
+    lines += model_event(race, swimmers, rules, draw)
   }
 
   lines
 }
 
-fn real_sheet(swimmers: [Swimmer], rules: Rules, draw: Int) -> Text {
+fn entries_file(swimmers: [Swimmer]) -> Text {
   rows = swimmers.map(swimmer => {
     race = swimmer.race_spelling.typed(swimmer.race.title)
     name = swimmer.name_spelling.typed(swimmer.name)
     "{race},{name},{swimmer.team_spelling.typed(swimmer.team)},{swimmer.pace.text}"
   })
 
-  events = meet.read("event,name,team,time\n{rows.join("\n")}", rules)
-  sheet.format(meet.seed(events, draw), rules, draw)
+  "event,name,team,time\n{rows.join("\n")}"
+}
+
+fn real_sheet(swimmers: [Swimmer], rules: Rules, draw: Int) -> Text {
+  sheet.format(meet.seed(meet.read(entries_file(swimmers), rules), draw), rules, draw)
 }
 
 fn without_layout(text: Str) -> List<Text> {
   text.lines()[2..]
     .filter(line => not line.is_empty() and not line.starts_with("="))
-    .map(line => if line.starts_with("Note: ") { "Note" } else { line.words().list().join(" ") })
+    .map(line => if line.starts_with("Note: a minimum") {
+      "Note"
+    } else {
+      line.words().list().join(" ")
+    })
+}
+
+fn random_swimmers(count: Size, edit rng: random.Rng) -> List<Swimmer> {
+  List.filled_by(count, at => Swimmer {
+    race: Race.all[rng.below(Race.all.size)],
+    name: "o'neil-lee {at / 2}",  // Each has a namesake on the other team.
+    team: if at % 2 == 0 { "eels" } else { "st mary's sea-otters" },
+    pace: Pace.all[rng.below(Pace.all.size)],
+    race_spelling: Spelling.all[rng.below(Spelling.all.size)],
+    name_spelling: Spelling.all[rng.below(Spelling.all.size)],
+    team_spelling: Spelling.all[rng.below(Spelling.all.size)],
+  })
 }
 
 type Entered = Int where 1 <= it <= 80
@@ -169,16 +210,7 @@ test "the sheet is the model's, whatever the order and spelling of the entries" 
   seed: Int,
 ) {
   var rng = random.new(seed)
-  var swimmers = List.filled_by(count, at => Swimmer {
-    race: Race.all[rng.below(Race.all.size)],
-    name: "o'neil-lee {at / 2}",  // Each has a namesake on the other team.
-    team: if at % 2 == 0 { "eels" } else { "st mary's sea-otters" },
-    pace: Pace.all[rng.below(Pace.all.size)],
-    race_spelling: Spelling.all[rng.below(Spelling.all.size)],
-    name_spelling: Spelling.all[rng.below(Spelling.all.size)],
-    team_spelling: Spelling.all[rng.below(Spelling.all.size)],
-  })
-
+  var swimmers = random_swimmers(count, edit rng)
   rules = Rules { lanes, circle_heats: circle - 1, min_heat: min(minimum, lanes) }
 
   printed = real_sheet(swimmers, rules, draw)
@@ -186,4 +218,84 @@ test "the sheet is the model's, whatever the order and spelling of the entries" 
 
   rng.shuffle(edit swimmers)
   expect real_sheet(swimmers, rules, draw) == printed
+}
+
+// A row of the events file, and the rules that it should give.
+data ListedRace { race: Race, title: Text, row: Text, rules: Rules }
+
+// Leaves about half of the cells blank. The minimum is only blank if the usual one fits the lanes.
+fn random_listing(race: Race, usual: Rules, edit rng: random.Rng) -> ListedRace {
+  var rules = usual
+  var cells: List<Text> = ["", "", "", "", ""]
+  if rng.below(2) == 0 {
+    rules.lanes = 1 + rng.below(10)
+    cells[0] = "{rules.lanes}"
+  }
+
+  if rng.below(2) == 0 {
+    rules.circle_heats = rng.below(5)
+    cells[1] = "{rules.circle_heats}"
+  }
+
+  if rng.below(2) == 0 or rules.min_heat > rules.lanes {
+    rules.min_heat = 1 + rng.below(rules.lanes)
+    cells[2] = "{rules.min_heat}"
+  }
+
+  cells[3] = ["", "Slowest First", "fastest first", "FASTEST FIRST"][rng.below(4)]
+  if cells[3].lower_ascii() == "fastest first" { rules.order = :fastest_first }
+  if rng.below(2) == 0 {
+    limit = 1 + rng.below(30)
+    rules.limit = limit
+    cells[4] = "{limit}"
+  }
+
+  spelling = Spelling.all[rng.below(Spelling.all.size)]
+  row = "{spelling.typed(race.title)},{cells.join(",")}"
+  ListedRace { race, title: spelling.shown(race.title), row, rules }
+}
+
+fn model_settings(rules: Rules) -> Text {
+  var parts: List<Text> = [
+    if rules.lanes == 1 { "1 lane" } else { "{rules.lanes} lanes" },
+    "{rules.circle_heats} {if rules.circle_heats == 1 { "heat" } else { "heats" }} circle seeded",
+    "minimum heat size {rules.min_heat}",
+  ]
+  if rules.order is :fastest_first { parts.push("fastest first") }
+  if rules.limit is some(limit) { parts.push("limit {limit}") }
+  parts.join(", ")
+}
+
+fn real_listed_sheet(swimmers: [Swimmer], listed: [ListedRace], usual: Rules, draw: Int) -> Text {
+  file = "event,lanes,circle,min-heat,order,limit\n{listed.map(race => race.row).join("\n")}"
+  events = meet.read_listed(entries_file(swimmers), schedule.read(file, usual))
+  sheet.format(meet.seed(events, draw), usual, draw, shows_settings: true)
+}
+
+test "each listed event is the model's, whatever the other events and the order of either file" (
+  count: Entered,
+  lanes: Small,
+  circle: Small,
+  minimum: Small,
+  draw: Int,
+  seed: Int,
+) {
+  var rng = random.new(seed)
+  var swimmers = random_swimmers(count, edit rng)
+  usual = Rules { lanes, circle_heats: circle - 1, min_heat: min(minimum, lanes) }
+  listed = Race.all.map(race => random_listing(race, usual, edit rng))
+
+  // The model sees one event at a time. Each is tried first, last and alone.
+  for chosen in [listed, listed.reversed(), listed[..1].list(), listed[1..].list()] {
+    rng.shuffle(edit swimmers)
+    entered = swimmers.filter(swimmer => chosen.any(listing => listing.race == swimmer.race))
+    if entered.is_empty() { continue }
+
+    expected = chosen.flat_map(listing => {
+      [listing.title, model_settings(listing.rules)].list()
+        + model_event(listing.race, swimmers, listing.rules, draw)
+    })
+
+    expect without_layout(real_listed_sheet(entered, chosen, usual, draw)) == expected
+  }
 }

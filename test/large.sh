@@ -11,13 +11,40 @@ awk 'BEGIN {
   }
 }' > rows
 
-seed() { { echo event,name,team,time; cat; } | "$PROGRAM" - --lanes 8 --draw 2027; }
+seed() { { echo event,name,team,time; cat; } | "$PROGRAM" - --lanes 8 --draw 2027 "$@"; }
 
 seed < rows > sheet
 sort -r rows | seed > reordered
 cmp sheet reordered
 
 # Read back as entries, the sheet has exactly the rows that went in.
-awk '/^Event / { event = $0 } $3 ~ /^swimmer/ { print event "," $3 "," $4 "," $5 }' sheet |
-  sort > printed
-sort rows | cmp - printed
+expect_every_row() {
+  awk '/^Event / { event = $0 } $3 ~ /^swimmer/ { print event "," $3 "," $4 "," $5 }' "$1" |
+    sort > printed
+  sort rows | cmp - printed
+}
+
+expect_every_row sheet
+
+# The same entries with an events file, most of whose 50,000 events nobody entered.
+awk 'BEGIN {
+  for (i = 1; i <= 50000; i++) {
+    printf "Event %d,%d,%s,%s\n", i, 6 + i % 5, i % 3 ? "" : "fastest first", i % 2 ? 60 : ""
+  }
+}' > events
+
+{ echo event,lanes,order,limit; cat events; } > events.csv
+seed --events events.csv < rows > listed
+expect_every_row listed
+
+# The odd events have 60 lanes each: 500 of them for 100 swimmers, and one for 100,000.
+test "$(grep -c '^ *Alt ' listed)" = $((500 * 40 + 99940))
+test "$(grep -c '^No entries' listed)" = $((50000 - 1001))
+
+# With both files in another order, each event has the same lines.
+by_event() { awk '/^Event / { event = $0 } NF { print event ": " $0 }' | sort -s -t: -k1,1; }
+
+{ echo event,lanes,order,limit; sort -r events; } > events.csv
+sort -r rows | seed --events events.csv > relisted
+by_event < listed > first
+by_event < relisted | cmp - first
