@@ -65,6 +65,11 @@ pub fn divide<T: Copy>(ranked: [T], rules: Rules) -> List<List<T>> {
 
   claim is_in_time_order(result[..early], ranked)
 
+  // Even with no circle, the fastest swimmer is in the last heat.
+  claim if ranked.size > 0 {
+    result[result.size - 1].size > 0 and identical(result[result.size - 1][0], ranked[0])
+  }
+
   // The circle has only swimmers who rank ahead of everyone in the early heats.
   claim every at in early..result.size {
     every round in 0..result[at].size {
@@ -109,6 +114,7 @@ fn fill_in_time_order<T: Copy>(
 
   claim every heat in result { minimum <= heat.size <= lanes }
   claim is_in_time_order(result, ranked)
+  claim result.sum(heat => heat.size) == ranked.size
   claim every at, heat in result {
     heat.size == minimum or every later in at + 1..heat_count { result[later].size == lanes }
   }

@@ -46,6 +46,14 @@ fn read_file(path: Path?) -> List<u8> { io.reader_or_stdin(path).read_all() }
 
 // The entries aren't checked unless the events file, if there is one, is good.
 fn read_meet(entries_file: [u8], events_file: [u8]?, rules: Rules) -> List<Event> {
+  claim if succeeds {
+    if events_file is some(listed) {
+      result == meet.read_listed(entries_file, schedule.read(listed, rules))
+    } else {
+      result == meet.read(entries_file, rules)
+    }
+  }
+
   file = events_file else return meet.read(entries_file, rules)
   meet.read_listed(entries_file, schedule.read(file, rules))
 }

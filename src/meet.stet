@@ -109,7 +109,13 @@ pub fn read_listed(file: [u8], listed: [Listing]) -> List<Event> {
   contents = entries.read(file)
   all = contents.entries
   refuse_problems(contents.problems + find_unlisted(all, listed) + find_repeats(all))
-  fill_listed_events(all, listed)
+
+  events = fill_listed_events(all, listed)
+  prove every event in events { are_different_swimmers(event.entrants) } by {
+    nobody_enters_twice(names.key(event.title), all)
+  }
+
+  events
 }
 
 fn refuse_problems(problems: [Problem]) {
@@ -263,6 +269,50 @@ pub proof fn entry_order_is_ignored(a: [u8], b: [u8], rules: Rules, draw: Int) {
       same_seeding(in_a, in_b, first, second, rules, draw)
     }
   }
+}
+
+// An event is seeded alike in any two meets that give it the same row of the events file and the
+// same entrants, wherever that row is, and whatever else either file has.
+pub proof fn other_events_are_ignored(
+  a: [u8],
+  a_listed: [Listing],
+  a_at: Size,
+  b: [u8],
+  b_listed: [Listing],
+  b_at: Size,
+  draw: Int,
+) {
+  require a_at < a_listed.size, b_at < b_listed.size, a_listed[a_at] == b_listed[b_at]
+
+  spec key = names.key(a_listed[a_at].title)
+  spec in_a = entered_in(key, entries.read(a).entries)
+  spec in_b = entered_in(key, entries.read(b).entries)
+  claim if read_listed(a, a_listed) returns first and read_listed(b, b_listed) returns second {
+    if is_permutation(in_a, in_b) and seed(first, draw) returns x and seed(second, draw) returns y {
+      x[a_at] == y[b_at]
+    }
+  }
+
+  if read_listed(a, a_listed) returns first and read_listed(b, b_listed) returns second {
+    if is_permutation(in_a, in_b) {
+      seeding.entry_order_is_ignored(first[a_at], second[b_at], draw)
+    }
+  }
+}
+
+// An entry that's accepted is in one of the listed events, and in no other.
+pub proof fn each_entry_has_one_event(all: [Entry], listed: [Listing], events: [Event]) {
+  require schedule.are_different_events(listed), are_all_listed(all, listed)
+  require are_listed_events(events, listed, all)
+
+  claim every entry in all {
+    events.any(
+      event => names.key(event.title) == names.key(entry.event)
+        and event.entrants.has(entry.entrant)
+    )
+  }
+
+  claim events.all_distinct(event => names.key(event.title))
 }
 
 // If one order of the entries is refused for a repeat, so is every other.

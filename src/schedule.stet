@@ -14,9 +14,7 @@ const settings: List<Text> = ["lanes", "circle", "min-heat", "order", "limit"]
 // Returns the events in the file's order. `usual` stands in for a blank cell or a missing column.
 pub fn read(file: [u8], usual: Rules) -> List<Listing> {
   claim if succeeds { not result.is_empty() and are_different_events(result) }
-  claim if succeeds {
-    every listing in result { listing.rules.min_heat <= listing.rules.lanes }
-  }
+  claim if succeeds { have_room_for_minimum(result) }
 
   var problems = List<Problem>()
   listed = {
@@ -40,6 +38,10 @@ pub spec fn are_different_events(listed: [Listing]) -> Bool {
   listed.all_distinct(listing => names.key(listing.title))
 }
 
+spec fn have_room_for_minimum(listed: [Listing]) -> Bool {
+  every listing in listed { listing.rules.min_heat <= listing.rules.lanes }
+}
+
 // Each row that isn't blank gives a listing or a problem. After a problem with the header or the
 // quotes, it fails, and the rest of the file isn't read.
 fn read_rows(
@@ -48,6 +50,12 @@ fn read_rows(
   usual: Rules,
   edit problems: List<Problem>,
 ) -> List<Listing> {
+  claim if succeeds {
+    are_different_events(result) and have_room_for_minimum(result)
+  }
+
+  claim if succeeds and problems.is_empty() { not result.is_empty() }
+
   var reader = csv.reader(text, separator)
   if not next_row(edit reader) { fail Problem { line: 1, message: "the file is empty" } }
   header_line = reader.line
@@ -56,6 +64,9 @@ fn read_rows(
 
   var listed = List<Listing>(), first_lines = Map<Text, Int>()
   while next_row(edit reader) {
+    invariant are_different_events(listed) and have_room_for_minimum(listed)
+    invariant every earlier in listed { first_lines.has(names.key(earlier.title)) }
+
     row = Row { cells: reader.row, columns, line: reader.line }
     listing = {
       rows.refuse_line_breaks(row.cells, row.line)

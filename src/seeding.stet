@@ -1,5 +1,5 @@
 // Seeds one event: ranks its entrants, divides them into heats and gives out the lanes.
-import ./heats { Rules }
+import ./heats { Order, Rules }
 import ./lanes { LaneCount, off_center }
 import ./names
 import ./ranking { Entrant, is_faster, ranks_ahead }
@@ -65,11 +65,6 @@ spec fn Heat.has_nobody_faster_than(self, other: Heat) -> Bool {
   }
 }
 
-// Where a heat is in the running order, if it's at `at` when the slowest swim first.
-spec fn SeededEvent.position(self, at: Int) -> Int {
-  if @rules.order is :fastest_first { @heats.size - 1 - at } else { at }
-}
-
 pub fn seed(event: Event, draw: Int) -> SeededEvent {
   claim result.title == event.title and result.rules == event.rules
   claim every entrant: Entrant {
@@ -77,9 +72,11 @@ pub fn seed(event: Event, draw: Int) -> SeededEvent {
       == event.entrants.count_of(entrant)
   }
 
-  // Only those who rank outside the limit are alternates, and they stay in rank order.
+  // Those within the limit are seeded by themselves, so the claims of `seed_heats` hold for them.
+  // The others are alternates, in rank order.
   spec in_order = ranking.rank(event.entrants, event.title, draw)
   spec swimming = min(event.entrants.size, event.rules.limit else event.entrants.size)
+  claim result.heats == seed_heats(in_order[..swimming], event.rules)
   claim result.alternates == in_order[swimming..]
 
   // Nobody is left out for a slower swimmer, or for one who lost the draw to them.
@@ -98,40 +95,6 @@ pub fn seed(event: Event, draw: Int) -> SeededEvent {
       any start in heat.starts { start.entrant.time == first.time }
     })
 
-  claim every heat in result.heats { heat.fits_pool(event.rules.lanes) }
-  claim every heat in result.heats { heat.has_fastest_in_center(event.rules.lanes) }
-  claim every heat in result.heats { heat.fills_from_center(event.rules.lanes) }
-
-  // The heats are those of `divide`, in the same order or in reverse, so its claims hold for them
-  // too.
-  spec planned = heats.divide(in_order[..swimming], event.rules)
-  claim result.heats.size == planned.size
-  claim every at, heat in result.heats {
-    every entrant: Entrant {
-      heat.times_entered(entrant) == planned[result.position(at)].count_of(entrant)
-    }
-  }
-
-  // Lanes go by rank, so the draw settles a tie for lanes as it does for heats.
-  claim every at, heat in result.heats {
-    heat.has_lanes_by_rank(planned[result.position(at)], event.rules.lanes)
-  }
-
-  // Outside the circle, nobody is seeded into an earlier heat than a slower swimmer.
-  claim every at in 0..result.heats.size - event.rules.circle_heats {
-    every later in at + 1..result.heats.size {
-      result.heats[result.position(at)].has_nobody_faster_than(result.heats[result.position(later)])
-    }
-  }
-
-  // Nobody is faster than the best swimmer of the last heat, or of heat 1 if the fastest swim
-  // first.
-  claim if not result.heats.is_empty() {
-    any best in result.heats[result.position(result.heats.size - 1)].starts {
-      every entrant in event.entrants { not is_faster(entrant, best.entrant) }
-    }
-  }
-
   claim result.heats.is_empty() == event.entrants.is_empty()
   claim result.misses_minimum
     == any heat in result.heats { heat.starts.size < event.rules.min_heat }
@@ -146,21 +109,116 @@ pub fn seed(event: Event, draw: Int) -> SeededEvent {
   rules = event.rules
   ranked = ranking.rank(event.entrants, event.title, draw)
   cut = min(ranked.size, rules.limit else ranked.size)
-  divided = heats.divide(ranked[..cut], rules)
-  proof circle_is_fastest_first(ranked[..cut], rules)
-  proof early_heats_are_slower(ranked[..cut], rules)
-
-  var running_order = divided.map(swimmers => give_out_lanes(swimmers, rules.lanes))
-  if rules.order is :fastest_first { running_order.reverse() }
+  seeded = seed_heats(ranked[..cut], rules)
 
   SeededEvent {
     title: event.title,
     rules,
-    heats: running_order,
-    alternates: ranked[cut..],
-    misses_minimum: divided.any(swimmers => swimmers.size < rules.min_heat),
+    misses_minimum: seeded.any(heat => heat.starts.size < rules.min_heat),
     has_tie_at_limit: cut < ranked.size and ranked[cut - 1].time == ranked[cut].time,
+    heats: seeded,
+    alternates: ranked[cut..],
   }
+}
+
+// Where a heat is in the running order, if it's at `at` when the slowest swim first.
+spec fn position(at: Int, heat_count: Int, order: Order) -> Int {
+  if order is :fastest_first { heat_count - 1 - at } else { at }
+}
+
+// Gives everyone in `ranked` a heat and a lane. Returns the heats in the order that they swim.
+fn seed_heats(ranked: [Entrant], rules: Rules) -> List<Heat> {
+  proved require ranked.sorted(is_faster)
+
+  claim every entrant: Entrant {
+    result.sum(heat => heat.times_entered(entrant)) == ranked.count_of(entrant)
+  }
+
+  claim every heat in result {
+    every start in heat.starts { ranked.has(start.entrant) }
+  }
+
+  claim every entrant in ranked {
+    any heat in result {
+      any start in heat.starts { start.entrant == entrant }
+    }
+  }
+
+  claim every heat in result { heat.fits_pool(rules.lanes) }
+  claim every heat in result { heat.has_fastest_in_center(rules.lanes) }
+  claim every heat in result { heat.fills_from_center(rules.lanes) }
+  claim every heat in result {
+    heat.starts.size >= heats.reachable_minimum(ranked.size, rules)
+  }
+
+  // The heats are those of `divide`, in order or in reverse, so its claims hold for them too.
+  spec planned = heats.divide(ranked, rules)
+  claim result.size == planned.size
+  claim every at, heat in result {
+    every entrant: Entrant {
+      heat.times_entered(entrant)
+        == planned[position(at, result.size, rules.order)].count_of(entrant)
+    }
+  }
+
+  // Lanes go by rank, so the draw settles a tie for lanes as it does for heats.
+  claim every at, heat in result {
+    heat.has_lanes_by_rank(planned[position(at, result.size, rules.order)], rules.lanes)
+  }
+
+  // Outside the circle, nobody is seeded into an earlier heat than a slower swimmer.
+  claim every at in 0..result.size - rules.circle_heats {
+    every later in at + 1..result.size {
+      result[position(at, result.size, rules.order)].has_nobody_faster_than(
+        result[position(later, result.size, rules.order)]
+      )
+    }
+  }
+
+  // The top seed swims in the last heat, or in heat 1 if the fastest swim first.
+  claim if ranked.first() is some(best) {
+    result[if rules.order is :fastest_first { 0 } else { result.size - 1 }].times_entered(best) > 0
+  }
+
+  divided = heats.divide(ranked, rules)
+  proof circle_is_fastest_first(ranked, rules)
+  proof early_heats_are_slower(ranked, rules)
+  proof heats_have_the_ranked(ranked, rules)
+
+  seeded = divided.map(swimmers => give_out_lanes(swimmers, rules.lanes))
+  prove every entrant: Entrant {
+    seeded.sum(heat => heat.times_entered(entrant)) == ranked.count_of(entrant)
+  } by {
+    lanes_lose_nobody(divided, seeded, entrant)
+  }
+
+  prove every heat in seeded { heat.has_fastest_in_center(rules.lanes) }
+  prove every swimmer in ranked {
+    any heat in seeded {
+      any start in heat.starts { start.entrant == swimmer }
+    }
+  }
+
+  prove every at in 0..seeded.size - rules.circle_heats {
+    every later in at + 1..seeded.size { seeded[at].has_nobody_faster_than(seeded[later]) }
+  }
+
+  prove if ranked.size > 0 { seeded[seeded.size - 1].times_entered(ranked[0]) > 0 }
+
+  in_running_order(seeded, rules.order)
+}
+
+fn in_running_order(take seeded: List<Heat>, order: Order) -> List<Heat> {
+  claim result.size == (old seeded).size
+  claim every at, heat in result { heat == (old seeded)[position(at, result.size, order)] }
+  claim every at, heat in old seeded { heat == result[position(at, result.size, order)] }
+  claim every entrant: Entrant {
+    result.sum(heat => heat.times_entered(entrant))
+      == (old seeded).sum(heat => heat.times_entered(entrant))
+  }
+
+  if order is :fastest_first { seeded.reverse() }
+  seeded
 }
 
 pub proof fn entry_order_is_ignored(a: Event, b: Event, draw: Int) {
@@ -169,6 +227,29 @@ pub proof fn entry_order_is_ignored(a: Event, b: Event, draw: Int) {
   claim seed(a, draw) == seed(b, draw)
 
   ranking.entry_order_is_ignored(a.entrants, b.entrants, a.title, draw)
+}
+
+proof fn lanes_lose_nobody(divided: [List<Entrant>], seeded: [Heat], entrant: Entrant) {
+  require seeded.size == divided.size
+  require every at, heat in seeded { heat.times_entered(entrant) == divided[at].count_of(entrant) }
+
+  claim seeded.sum(heat => heat.times_entered(entrant))
+    == divided.sum(heat => heat.count_of(entrant))
+
+  if seeded.size > 0 {
+    lanes_lose_nobody(divided[..divided.size - 1], seeded[..seeded.size - 1], entrant)
+  }
+}
+
+proof fn heats_have_the_ranked(ranked: [Entrant], rules: Rules) {
+  spec divided = heats.divide(ranked, rules)
+  claim every heat in divided {
+    every swimmer in heat { ranked.has(swimmer) }
+  }
+
+  claim every swimmer in ranked {
+    any heat in divided { heat.has(swimmer) }
+  }
 }
 
 // Dealing keeps each circle-seeded heat fastest first, which its lanes rely on.
