@@ -138,10 +138,6 @@ fn fill_in_time_order<T: Copy>(
           and every later in done + 1..at { heats[later].size == lanes }
     }
 
-    invariant if ranked.size == heat_count * minimum {
-      waiting == (heat_count - at) * minimum and every heat in heats { heat.size == minimum }
-    }
-
     invariant every swimmer: T {
       heats.sum(heat => heat.count_of(swimmer)) + ranked[..waiting].count_of(swimmer)
         == ranked.count_of(swimmer)

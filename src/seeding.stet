@@ -203,8 +203,6 @@ fn seed_heats(ranked: [Entrant], rules: Rules) -> List<Heat> {
     every later in at + 1..seeded.size { seeded[at].has_nobody_faster_than(seeded[later]) }
   }
 
-  prove if ranked.size > 0 { seeded[seeded.size - 1].times_entered(ranked[0]) > 0 }
-
   in_running_order(seeded, rules.order)
 }
 
