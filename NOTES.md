@@ -49,8 +49,8 @@ Rules 2 to 5 hold in each event with its own settings.
 - A control character inside an event, a name, a team or a time is refused. That includes the
   invisible marks that change the direction of text. Other invisible characters are ignored in a time,
   as they are in a name, so a cell with nothing else in it means no time.
-- A file with no entries is refused. After a bad header, a misplaced quote, a lone CR outside quotes
-  or text that isn't UTF-8, later problems aren't looked for.
+- A file with no entries is refused. In either file, after a bad header, a misplaced quote, a lone CR
+  outside quotes or text that isn't UTF-8, later problems aren't looked for.
 - Without an events file, an event that's spelled several ways is printed with the spelling that sorts
   first, which puts capitals before small letters, and plain marks before the others.
 - Without an events file, events that differ only by leading zeros are in the order of their printed

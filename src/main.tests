@@ -3,6 +3,8 @@ import server/scenarios { CommandResult, run_command, start_command, write_file 
 
 const example_entries: Str = embed "../examples/entries.csv"
 const example_sheet: Str = embed "../examples/sheet.txt"
+const example_events: Str = embed "../examples/events.csv"
+const example_meet: Str = embed "../examples/meet.txt"
 
 fn with_tool(scene: fn()) {
   scenarios.run(main, autostart: false, files: [("entries.csv", example_entries)], scene)
@@ -14,6 +16,13 @@ test "the example gives its sheet, from a file or standard input" with scenarios
     expect run_command("entries.csv {settings}") == CommandResult { stdout: example_sheet }
     expect run_command("- {settings}", input: example_entries)
       == CommandResult { stdout: example_sheet }
+  })
+}
+
+test "the example events file gives its sheet" with scenarios {
+  with_tool(() => {
+    expect run_meet(example_entries, example_events, draw: 2027)
+      == CommandResult { stdout: example_meet }
   })
 }
 
