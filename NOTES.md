@@ -1,15 +1,13 @@
 # Notes
 
 ## Open questions about the spec
-- **May `--min-heat` be above `--lanes` if every event in the events file overrides one of them?**
-  It's taken to be a wrong option still, with exit code 2, since the heading gives both as the meet's
-  settings. So a two-lane pool needs `--min-heat 2` or less, with or without an events file.
+None.
 
 ## Rules that must always hold
 1. Every entrant is on the sheet exactly once in their event, in a lane or as an alternate, and no
    alternate ranks ahead of a swimmer who has a lane. If an entry or the events file can't be read,
    there is no sheet. If a sheet is printed, every line below the entries' header, blank rows aside,
-   is exactly one swimmer on it.
+   is either exactly one swimmer on it or, with `--keep-fastest`, reported as left out, and never both.
 2. No two swimmers share a lane, and nobody gets a lane that the pool doesn't have.
 3. The fastest are dealt around the last heats, starting with the very last. The rest fill the
    earlier heats in time order, and swimmers with no time rank slowest. An event that's swum fastest
@@ -23,10 +21,12 @@
 8. Which apostrophe or dash was typed never changes anyone's event, heat or lane.
 9. An event's heats, lanes and alternates depend only on its own entries, its own settings and the
    draw number, never on another event or the order of either file.
+10. With `--keep-fastest`, a swimmer's time on the sheet is the fastest that they entered in that event.
 
 Rules 2 to 5 hold in each event with its own settings.
 
 ## Other rules
+- `--min-heat` above `--lanes` is a wrong option, even if every event in the events file overrides them.
 - When a minimum is impossible, that event's smallest heat is as large as it can be.
 - The minimum holds for every heat. If filling the first leaves the second too small, that's filled
   the same way, from the slowest of the heats after it, and so on.
@@ -64,3 +64,9 @@ Rules 2 to 5 hold in each event with its own settings.
   reported even if its first row has a bad setting.
 - Both files are read before either is checked, so an unreadable one gives exit code 2 even if the
   other is bad.
+- With `--keep-fastest`, if several of a swimmer's lines share the best time, or none has a time, the
+  one whose spelling sorts first is kept: by name, then team, then event. Their order can't decide,
+  since the spelling shows on the sheet (rule 6). Of lines that are spelled alike, the first is kept.
+- A line that's left out has no say in how its event's title is spelled.
+- The lines that are left out are reported before the sheet is written, so they're all reported even
+  if the sheet is cut short. Their names' spaces are tidied, as on the sheet.
