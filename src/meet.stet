@@ -4,7 +4,8 @@ part proofs/meet
 import ./entries { Entry }
 import ./heats { Rules }
 import ./names
-import ./ranking { Entrant, are_different_swimmers, is_same_swimmer }
+import ./ranking { Entrant, are_different_swimmers }
+import ./repeats { has_no_repeats, is_repeat }
 import ./rows { Problem }
 import ./schedule { Listing }
 import ./seeding { Event, SeededEvent }
@@ -46,17 +47,6 @@ pub spec fn are_events_of(events: [Event], all: [Entry]) -> Bool {
     and events.sorted((a, b) => is_printed_before(a.title, b.title))
 }
 
-spec fn is_repeat(a: Entry, b: Entry) -> Bool {
-  names.key(a.event) == names.key(b.event) and is_same_swimmer(a.entrant, b.entrant)
-}
-
-// True if nobody is entered twice in one event, under any spelling.
-pub spec fn has_no_repeats(all: [Entry]) -> Bool {
-  every i in 0..all.size {
-    every j in 0..i { not is_repeat(all[i], all[j]) }
-  }
-}
-
 // Returns the events in the order of their titles, all with the same rules. One bad entry fails the
 // whole file, since a sheet without it would leave a swimmer out.
 pub fn read(file: [u8], rules: Rules) -> List<Event> {
@@ -70,7 +60,7 @@ pub fn read(file: [u8], rules: Rules) -> List<Event> {
   }
 
   contents = entries.read(file)
-  refuse_problems(contents.problems + find_repeats(contents.entries))
+  refuse_problems(contents.problems + repeats.find_repeats(contents.entries))
 
   events = group_into_events(contents.entries, rules)
   proof nobody_is_in_an_event_twice(events, given.entries)
@@ -108,7 +98,7 @@ pub fn read_listed(file: [u8], listed: [Listing]) -> List<Event> {
 
   contents = entries.read(file)
   all = contents.entries
-  refuse_problems(contents.problems + find_unlisted(all, listed) + find_repeats(all))
+  refuse_problems(contents.problems + find_unlisted(all, listed) + repeats.find_repeats(all))
 
   events = fill_listed_events(all, listed)
   prove every event in events { are_different_swimmers(event.entrants) } by {
@@ -152,38 +142,6 @@ fn fill_listed_events(all: [Entry], listed: [Listing]) -> List<Event> {
     rules: listing.rules,
     entrants: entered.get(names.key(listing.title)) else [],
   })
-}
-
-// A swimmer is known by their name and team.
-fn identity(entry: Entry) -> (Text, Text, Text) {
-  (names.key(entry.event), names.key(entry.entrant.name), names.key(entry.entrant.team))
-}
-
-fn find_repeats(all: [Entry]) -> List<Problem> {
-  claim result.is_empty() == has_no_repeats(all)
-
-  var first_lines = Map<(Text, Text, Text), Int>(), problems = List<Problem>()
-  for at, entry in all {
-    // The map has just the swimmers so far, so there's a problem once any of them is repeated.
-    invariant problems.is_empty() == has_no_repeats(all[..at])
-    invariant every i in 0..at {
-      identity(all[i]) returns _ and first_lines.has(identity(all[i]))
-    }
-
-    invariant every seen, _ in first_lines {
-      any i in 0..at { identity(all[i]) == seen }
-    }
-
-    key = identity(entry)
-    if first_lines.get(key) is some(first) {
-      message = "{entry.entrant.name} is already entered in {entry.event}, on line {first}"
-      problems.push(Problem { line: entry.line, message })
-    } else {
-      first_lines[key] = entry.line
-    }
-  }
-
-  problems
 }
 
 fn group_into_events(all: [Entry], rules: Rules) -> List<Event> {
