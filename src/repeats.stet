@@ -4,6 +4,12 @@ import ./names
 import ./ranking { is_same_swimmer }
 import ./rows { Problem }
 
+// An entry that gave way to the same swimmer's entry on another line.
+pub data LeftOut { entry: Entry, kept_line: Int }
+
+// Both lists are in the order of the entries.
+pub data Sifted { kept: List<Entry> = [], left_out: List<LeftOut> = [] }
+
 pub spec fn is_repeat(a: Entry, b: Entry) -> Bool {
   names.key(a.event) == names.key(b.event) and is_same_swimmer(a.entrant, b.entrant)
 }
@@ -15,15 +21,17 @@ pub spec fn has_no_repeats(all: [Entry]) -> Bool {
   }
 }
 
+type Identity = (Text, Text, Text)
+
 // A swimmer is known by their name and team.
-fn identity(entry: Entry) -> (Text, Text, Text) {
+fn identity(entry: Entry) -> Identity {
   (names.key(entry.event), names.key(entry.entrant.name), names.key(entry.entrant.team))
 }
 
 pub fn find_repeats(all: [Entry]) -> List<Problem> {
   claim result.is_empty() == has_no_repeats(all)
 
-  var first_lines = Map<(Text, Text, Text), Int>(), problems = List<Problem>()
+  var first_lines = Map<Identity, Int>(), problems = List<Problem>()
   for at, entry in all {
     // The map has just the swimmers so far, so there's a problem once any of them is repeated.
     invariant problems.is_empty() == has_no_repeats(all[..at])
@@ -45,4 +53,42 @@ pub fn find_repeats(all: [Entry]) -> List<Problem> {
   }
 
   problems
+}
+
+// Keeps each swimmer's fastest entry in each event, and leaves out their others.
+pub fn keep_fastest(all: [Entry]) -> Sifted {
+  var sifted = Sifted {}
+  for at, best in find_best(all) {
+    if best == at {
+      sifted.kept.push(all[at])
+    } else {
+      sifted.left_out.push(LeftOut { entry: all[at], kept_line: all[best].line })
+    }
+  }
+
+  sifted
+}
+
+// For each entry, returns the position of that swimmer's best in that event. Of entries that are
+// alike, the first is the best.
+fn find_best(all: [Entry]) -> List<Size> {
+  keys = all.map(identity)
+  var best = Map<Identity, Size>()
+  for at, key in keys {
+    edit leader = best.get_or_insert(key, at)
+    if is_better(all[at], all[leader]) { leader = at }
+  }
+
+  keys.map(key => best.get(key) else panic("every swimmer has a best entry"))
+}
+
+// Spelling settles a tie. The kept entry's spelling is printed, so taking the earlier line would
+// let the order of the entries show in the sheet.
+fn is_better(a: Entry, b: Entry) -> Bool {
+  (x, y) = (a.entrant, b.entrant)
+  if x.time != y.time {
+    return (x.time is none, x.time else 0) < (y.time is none, y.time else 0)
+  }
+
+  (x.name[..], x.team[..], a.event[..]) < (y.name[..], y.team[..], b.event[..])
 }
