@@ -3,10 +3,10 @@ import cli
 import io
 import ./heats { HeatCount, HeatSize, Rules }
 import ./lanes { LaneCount }
-import ./meet
+import ./meet { Meet }
+import ./repeats { LeftOut }
 import ./rows { Problem }
 import ./schedule
-import ./seeding { Event }
 import ./sheet
 
 // Prints a swim meet's heat sheet. FILE is CSV, with the columns event, name, time and, if you
@@ -18,6 +18,7 @@ data Options {
   events: cli.FileOrDash?,  // CSV with each event's own settings
   circle: HeatCount = 3,    // how many of each event's last heats are circle seeded
   min_heat: HeatSize = 3,   // the fewest swimmers that a heat should have
+  keep_fastest: Bool,       // keep a swimmer's fastest entry in an event, and report the others
 }
   where min_heat <= lanes, "the minimum heat size is impossible: set --min-heat to --lanes or less",
     not (file.text() == "-" and events is some(other) and other.text() == "-"),
@@ -41,21 +42,29 @@ fn report(problems: [Problem], place: Str) {
   warn("no sheet was printed")
 }
 
+fn report_left_out(left_out: [LeftOut]) {
+  for gone in left_out { warn(describe_left_out(gone)) }
+}
+
+fn describe_left_out(gone: LeftOut) -> Text {
+  "line {gone.entry.line}: left out {gone.entry.entrant.name}, since line {gone.kept_line} is kept"
+}
+
 // Reads standard input if there's no path.
 fn read_file(path: Path?) -> List<u8> { io.reader_or_stdin(path).read_all() }
 
 // The entries aren't checked unless the events file, if there is one, is good.
-fn read_meet(entries_file: [u8], events_file: [u8]?, rules: Rules) -> List<Event> {
+fn read_meet(entries_file: [u8], events_file: [u8]?, rules: Rules, keeps_fastest: Bool) -> Meet {
   claim if succeeds {
     if events_file is some(listed) {
-      result == meet.read_listed(entries_file, schedule.read(listed, rules))
+      result == meet.read_listed(entries_file, schedule.read(listed, rules), keeps_fastest)
     } else {
-      result == meet.read(entries_file, rules)
+      result == meet.read(entries_file, rules, keeps_fastest)
     }
   }
 
-  file = events_file else return meet.read(entries_file, rules)
-  meet.read_listed(entries_file, schedule.read(file, rules))
+  file = events_file else return meet.read(entries_file, rules, keeps_fastest)
+  meet.read_listed(entries_file, schedule.read(file, rules), keeps_fastest)
 }
 
 fn run(options: Options) -> Outcome {
@@ -73,8 +82,9 @@ fn run(options: Options) -> Outcome {
 
   // What's printed is the sheet for the files that were named and the organizer's settings.
   claim if result is :printed | :small_heats {
-    any read_meet(entered, listed, given) returned read {
+    any read_meet(entered, listed, given, keeps_fastest) returned read {
       given == chosen
+        and keeps_fastest == options.keep_fastest
         and (any read_file(path) returned contents {
           path == options.file.path() and contents == entered
         })
@@ -86,13 +96,13 @@ fn run(options: Options) -> Outcome {
         })
         and io.printed()
           == sheet.format(
-            meet.seed(read, options.draw),
+            meet.seed(read.events, options.draw),
             chosen,
             options.draw,
             listed is not none,
           ).bytes
         and (result is :small_heats)
-          == meet.seed(read, options.draw).any(event => event.misses_minimum)
+          == meet.seed(read.events, options.draw).any(event => event.misses_minimum)
     }
   }
 
@@ -110,7 +120,7 @@ fn run(options: Options) -> Outcome {
   }
 
   rules = Rules { lanes: options.lanes, circle_heats: options.circle, min_heat: options.min_heat }
-  events = read_meet(entries_file, events_file, rules) catch e {
+  accepted = read_meet(entries_file, events_file, rules, options.keep_fastest) catch e {
     match e {
       schedule.BadEvents(bad) => {
         report(bad.problems, "events line")
@@ -123,7 +133,10 @@ fn run(options: Options) -> Outcome {
     }
   }
 
-  seeded = meet.seed(events, options.draw)
+  // This comes first, since a reader that stops early, as `head` does, ends the program.
+  report_left_out(accepted.left_out)
+
+  seeded = meet.seed(accepted.events, options.draw)
   text = sheet.format(seeded, rules, options.draw, shows_settings: events_file is not none)
   io.with_stdout(print => print(text)) catch e {
     warn("the sheet is incomplete: {e}")

@@ -5,10 +5,13 @@ import ./entries { Entry }
 import ./heats { Rules }
 import ./names
 import ./ranking { Entrant, are_different_swimmers }
-import ./repeats { has_no_repeats, is_repeat }
+import ./repeats { LeftOut, has_no_repeats, is_repeat }
 import ./rows { Problem }
 import ./schedule { Listing }
 import ./seeding { Event, SeededEvent }
+
+// The events have just the entries that were kept. The others are in line order.
+pub data Meet { events: List<Event>, left_out: List<LeftOut> }
 
 // The problems are in line order.
 pub data BadEntries { problems: List<Problem> }
@@ -49,22 +52,27 @@ pub spec fn are_events_of(events: [Event], all: [Entry]) -> Bool {
 
 // Returns the events in the order of their titles, all with the same rules. One bad entry fails the
 // whole file, since a sheet without it would leave a swimmer out.
-pub fn read(file: [u8], rules: Rules) -> List<Event> {
+pub fn read(file: [u8], rules: Rules, keeps_fastest: Bool = false) -> Meet {
   spec given = entries.read(file)
-  claim succeeds == (given.problems.is_empty() and has_no_repeats(given.entries))
-  claim if succeeds { are_events_of(result, given.entries) }
+  spec chosen = repeats.sift(given.entries, keeps_fastest)
+  claim succeeds == (given.problems.is_empty() and (keeps_fastest or has_no_repeats(given.entries)))
   claim if succeeds {
-    every event in result {
+    are_events_of(result.events, chosen.kept) and result.left_out == chosen.left_out
+  }
+
+  claim if succeeds {
+    every event in result.events {
       event.rules == rules and are_different_swimmers(event.entrants)
     }
   }
 
   contents = entries.read(file)
-  refuse_problems(contents.problems + repeats.find_repeats(contents.entries))
+  sifted = repeats.sift(contents.entries, keeps_fastest)
+  refuse_problems(contents.problems + sifted.problems)
 
-  events = group_into_events(contents.entries, rules)
-  proof nobody_is_in_an_event_twice(events, given.entries)
-  events
+  events = group_into_events(sifted.kept, rules)
+  proof nobody_is_in_an_event_twice(events, chosen.kept)
+  Meet { events, left_out: sifted.left_out }
 }
 
 // True if each entry is for an event that's listed, under some spelling.
@@ -84,28 +92,33 @@ pub spec fn are_listed_events(events: [Event], listed: [Listing], all: [Entry]) 
 }
 
 // Like `read`, but returns the listed events, even those that nobody entered. An entry for any
-// other event is a bad one.
-pub fn read_listed(file: [u8], listed: [Listing]) -> List<Event> {
+// other event is a bad one, even if it would be left out.
+pub fn read_listed(file: [u8], listed: [Listing], keeps_fastest: Bool = false) -> Meet {
   spec given = entries.read(file)
+  spec chosen = repeats.sift(given.entries, keeps_fastest)
   claim succeeds
     == (given.problems.is_empty()
-      and has_no_repeats(given.entries)
+      and (keeps_fastest or has_no_repeats(given.entries))
       and are_all_listed(given.entries, listed))
-  claim if succeeds { are_listed_events(result, listed, given.entries) }
   claim if succeeds {
-    every event in result { are_different_swimmers(event.entrants) }
+    are_listed_events(result.events, listed, chosen.kept) and result.left_out == chosen.left_out
+  }
+
+  claim if succeeds {
+    every event in result.events { are_different_swimmers(event.entrants) }
   }
 
   contents = entries.read(file)
-  all = contents.entries
-  refuse_problems(contents.problems + find_unlisted(all, listed) + repeats.find_repeats(all))
+  unlisted = find_unlisted(contents.entries, listed)
+  sifted = repeats.sift(contents.entries, keeps_fastest)
+  refuse_problems(contents.problems + unlisted + sifted.problems)
 
-  events = fill_listed_events(all, listed)
+  events = fill_listed_events(sifted.kept, listed)
   prove every event in events { are_different_swimmers(event.entrants) } by {
-    nobody_enters_twice(names.key(event.title), all)
+    nobody_enters_twice(names.key(event.title), chosen.kept)
   }
 
-  events
+  Meet { events, left_out: sifted.left_out }
 }
 
 fn refuse_problems(problems: [Problem]) {
@@ -217,14 +230,14 @@ pub proof fn entry_order_is_ignored(a: [u8], b: [u8], rules: Rules, draw: Int) {
   claim if are_reordered(in_a, in_b)
       and read(a, rules) returns first
       and read(b, rules) returns second {
-    if seed(first, draw) returns _ and seed(second, draw) returns _ {
-      seed(first, draw) == seed(second, draw)
+    if seed(first.events, draw) returns _ and seed(second.events, draw) returns _ {
+      seed(first.events, draw) == seed(second.events, draw)
     }
   }
 
   if are_reordered(in_a, in_b) and read(a, rules) returns first and read(b, rules) returns second {
-    if seed(first, draw) returns _ and seed(second, draw) returns _ {
-      same_seeding(in_a, in_b, first, second, rules, draw)
+    if seed(first.events, draw) returns _ and seed(second.events, draw) returns _ {
+      same_seeding(in_a, in_b, first.events, second.events, rules, draw)
     }
   }
 }
@@ -246,14 +259,16 @@ pub proof fn other_events_are_ignored(
   spec in_a = entered_in(key, entries.read(a).entries)
   spec in_b = entered_in(key, entries.read(b).entries)
   claim if read_listed(a, a_listed) returns first and read_listed(b, b_listed) returns second {
-    if is_permutation(in_a, in_b) and seed(first, draw) returns x and seed(second, draw) returns y {
+    if is_permutation(in_a, in_b)
+        and seed(first.events, draw) returns x
+        and seed(second.events, draw) returns y {
       x[a_at] == y[b_at]
     }
   }
 
   if read_listed(a, a_listed) returns first and read_listed(b, b_listed) returns second {
     if is_permutation(in_a, in_b) {
-      seeding.entry_order_is_ignored(first[a_at], second[b_at], draw)
+      seeding.entry_order_is_ignored(first.events[a_at], second.events[b_at], draw)
     }
   }
 }

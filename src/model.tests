@@ -173,7 +173,7 @@ fn entries_file(swimmers: [Swimmer]) -> Text {
 }
 
 fn real_sheet(swimmers: [Swimmer], rules: Rules, draw: Int) -> Text {
-  sheet.format(meet.seed(meet.read(entries_file(swimmers), rules), draw), rules, draw)
+  sheet.format(meet.seed(meet.read(entries_file(swimmers), rules).events, draw), rules, draw)
 }
 
 fn without_layout(text: Str) -> List<Text> {
@@ -268,7 +268,7 @@ fn model_settings(rules: Rules) -> Text {
 
 fn real_listed_sheet(swimmers: [Swimmer], listed: [ListedRace], usual: Rules, draw: Int) -> Text {
   file = "event,lanes,circle,min-heat,order,limit\n{listed.map(race => race.row).join("\n")}"
-  events = meet.read_listed(entries_file(swimmers), schedule.read(file, usual))
+  events = meet.read_listed(entries_file(swimmers), schedule.read(file, usual)).events
   sheet.format(meet.seed(events, draw), usual, draw, shows_settings: true)
 }
 

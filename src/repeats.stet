@@ -7,8 +7,12 @@ import ./rows { Problem }
 // An entry that gave way to the same swimmer's entry on another line.
 pub data LeftOut { entry: Entry, kept_line: Int }
 
-// Both lists are in the order of the entries.
-pub data Sifted { kept: List<Entry> = [], left_out: List<LeftOut> = [] }
+// Each list is in the order of the entries. If there are problems, there can be no sheet.
+pub data Sifted {
+  kept: List<Entry> = [],
+  left_out: List<LeftOut> = [],
+  problems: List<Problem> = [],
+}
 
 pub spec fn is_repeat(a: Entry, b: Entry) -> Bool {
   names.key(a.event) == names.key(b.event) and is_same_swimmer(a.entrant, b.entrant)
@@ -21,6 +25,14 @@ pub spec fn has_no_repeats(all: [Entry]) -> Bool {
   }
 }
 
+// A repeat is a problem, unless the organizer has asked to keep the fastest.
+pub fn sift(take all: List<Entry>, keeps_fastest: Bool) -> Sifted {
+  if keeps_fastest { return keep_fastest(all) }
+
+  problems = find_repeats(all)
+  Sifted { kept: all, problems }
+}
+
 type Identity = (Text, Text, Text)
 
 // A swimmer is known by their name and team.
@@ -28,7 +40,7 @@ fn identity(entry: Entry) -> Identity {
   (names.key(entry.event), names.key(entry.entrant.name), names.key(entry.entrant.team))
 }
 
-pub fn find_repeats(all: [Entry]) -> List<Problem> {
+fn find_repeats(all: [Entry]) -> List<Problem> {
   claim result.is_empty() == has_no_repeats(all)
 
   var first_lines = Map<Identity, Int>(), problems = List<Problem>()
@@ -56,7 +68,7 @@ pub fn find_repeats(all: [Entry]) -> List<Problem> {
 }
 
 // Keeps each swimmer's fastest entry in each event, and leaves out their others.
-pub fn keep_fastest(all: [Entry]) -> Sifted {
+fn keep_fastest(all: [Entry]) -> Sifted {
   var sifted = Sifted {}
   for at, best in find_best(all) {
     if best == at {
