@@ -266,9 +266,13 @@ fn model_settings(rules: Rules) -> Text {
   parts.join(", ")
 }
 
+fn events_file(listed: [ListedRace]) -> Text {
+  "event,lanes,circle,min-heat,order,limit\n{listed.map(race => race.row).join("\n")}"
+}
+
 fn real_listed_sheet(swimmers: [Swimmer], listed: [ListedRace], usual: Rules, draw: Int) -> Text {
-  file = "event,lanes,circle,min-heat,order,limit\n{listed.map(race => race.row).join("\n")}"
-  events = meet.read_listed(entries_file(swimmers), schedule.read(file, usual)).events
+  events =
+    meet.read_listed(entries_file(swimmers), schedule.read(events_file(listed), usual)).events
   sheet.format(meet.seed(events, draw), usual, draw, shows_settings: true)
 }
 
@@ -297,5 +301,75 @@ test "each listed event is the model's, whatever the other events and the order 
     })
 
     expect without_layout(real_listed_sheet(entered, chosen, usual, draw)) == expected
+  }
+}
+
+// The position of the line that should be kept for this swimmer.
+fn model_kept(swimmer: Swimmer, all: [Swimmer]) -> Int {
+  own = List.filled_by(all.size, at => at).filter(at => {
+    all[at].race == swimmer.race and all[at].name == swimmer.name and all[at].team == swimmer.team
+  })
+
+  own.sorted_by(
+    at => (
+      Int(all[at].pace),
+      all[at].name_spelling.shown(swimmer.name),
+      all[at].team_spelling.shown(swimmer.team),
+      all[at].race_spelling.shown(swimmer.race.title),
+    )
+  )[0]
+}
+
+// Returns the lines that are kept, and the number, name and kept line of each of the others.
+fn model_keep_fastest(all: [Swimmer]) -> (List<Swimmer>, List<(Int, Text, Int)>) {
+  var kept = List<Swimmer>(), left_out = List<(Int, Text, Int)>()
+  for at, swimmer in all {
+    best = model_kept(swimmer, all)
+    if best == at {
+      kept.push(swimmer)
+    } else {
+      left_out.push((at + 2, swimmer.name_spelling.shown(swimmer.name), best + 2))
+    }
+  }
+
+  (kept, left_out)
+}
+
+fn reports(read: meet.Meet) -> List<(Int, Text, Int)> {
+  read.left_out.map(gone => (gone.entry.line, gone.entry.entrant.name, gone.kept_line))
+}
+
+test "keeping the fastest gives the sheet of the model's kept lines, in any order" (
+  lanes: Small,
+  sendings: Small,
+  draw: Int,
+  seed: Int,
+) {
+  // Each sending has the same names, with times, events and spellings of its own.
+  var rng = random.new(seed), swimmers = List<Swimmer>()
+  for _ in 0..sendings { swimmers += random_swimmers(1 + rng.below(12), edit rng) }
+
+  usual = Rules { lanes, circle_heats: 3, min_heat: min(3, lanes) }
+  listed = Race.all.map(race => random_listing(race, usual, edit rng))
+  listings = schedule.read(events_file(listed), usual)
+
+  // Both orders have to give the sheet of these lines.
+  kept = model_keep_fastest(swimmers).0
+  for _ in 0..2 {
+    file = entries_file(swimmers)
+    left_out = model_keep_fastest(swimmers).1
+
+    alone = meet.read(file, usual, keeps_fastest: true)
+    printed = sheet.format(meet.seed(alone.events, draw), usual, draw)
+    expect without_layout(printed) == model_sheet(kept, usual, draw)
+    expect printed == real_sheet(kept, usual, draw)
+    expect reports(alone) == left_out
+
+    whole = meet.read_listed(file, listings, keeps_fastest: true)
+    expect sheet.format(meet.seed(whole.events, draw), usual, draw, shows_settings: true)
+      == real_listed_sheet(kept, listed, usual, draw)
+    expect reports(whole) == left_out
+
+    rng.shuffle(edit swimmers)
   }
 }

@@ -48,3 +48,19 @@ by_event() { awk '/^Event / { event = $0 } NF { print event ": " $0 }' | sort -s
 sort -r rows | seed --events events.csv > relisted
 by_event < listed > first
 by_event < relisted | cmp - first
+
+# Every swimmer is sent three times, in capitals and with no time on either side of the real line.
+# Those in capitals are left out, unless the real line has no time either, and then the first wins.
+awk -F, '{ print $1 "," toupper($2) "," $3 ",NT" }' rows > resent
+sed '/,NT$/s/swimmer/SWIMMER/' rows | seed > expected
+cat resent rows resent | seed --keep-fastest > fastest 2> reported
+cmp expected fastest
+
+awk -F, '{ name[NR] = $2; kept[NR] = $4 == "NT" ? NR : NR + 200000 } END {
+  for (at = 1; at <= 600000; at++) {
+    i = (at - 1) % 200000 + 1
+    if (at == kept[i]) continue
+    shown = at > 200000 && at <= 400000 ? name[i] : toupper(name[i])
+    printf "heats: line %d: left out %s, since line %d is kept\n", at + 1, shown, kept[i] + 1
+  }
+}' rows | cmp - reported

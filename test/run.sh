@@ -26,9 +26,20 @@ expect_text out '1     4  Ann   Eels     NT'
 expect_exit 3 "$PROGRAM" - --lanes 6 --draw 1 < entries.csv
 expect_text err 'a minimum heat size of 3 is impossible'
 
+{ cat entries.csv; echo '50 Free,Bo,Eels,30.00'; } > resent.csv
+expect_exit 0 "$PROGRAM" --keep-fastest resent.csv --lanes 6 --draw 1 --min-heat 2
+expect_text out '1     3  Bo    Eels  30.00'
+expect_text err 'heats: line 3: left out Bo, since line 4 is kept'
+
+expect_exit 2 "$PROGRAM" resent.csv --lanes 6 --draw 1 --keep-fastest=no
+expect_text err "doesn't take a value"
+
 if [ -w /dev/full ]; then
   expect_exit 4 sh -c '"$PROGRAM" entries.csv --lanes 6 --draw 1 > /dev/full'
   expect_text err 'the sheet is incomplete'
+
+  expect_exit 4 sh -c '"$PROGRAM" resent.csv --lanes 6 --draw 1 --keep-fastest > /dev/full'
+  expect_text err 'line 3: left out Bo'
 fi
 
 expect_exit 2 "$PROGRAM" missing --lanes 6 --draw 1
@@ -36,3 +47,4 @@ expect_text err 'no such file or folder'
 
 expect_exit 0 "$PROGRAM" --help
 expect_text out usage
+expect_text out --keep-fastest
