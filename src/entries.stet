@@ -14,6 +14,11 @@ pub data Contents { entries: List<Entry> = [], problems: List<Problem> = [] }
 // Where each column is in a row, and how many there are.
 data Columns { event: Size, name: Size, team: Size?, time: Size, count: Size }
 
+// A proof only knows about a call inside a `filter` if that call is known to return.
+pub spec fn has_keys(all: [Entry]) -> Bool {
+  every entry in all { names.key(entry.event) returns _ }
+}
+
 // Each entry that `read_entry` has given so far, in order.
 spec fn entries_read() -> [Entry] { read_entry.calls.filter_map(call => call.result) }
 

@@ -43,6 +43,10 @@ fn report(problems: [Problem], place: Str) {
 }
 
 fn report_left_out(left_out: [LeftOut]) {
+  // Each is reported once, in order, and nothing else is.
+  claim warn.calls.size == left_out.size
+  claim before warn(message) { message == describe_left_out(left_out[warn.calls.size]) }
+
   for gone in left_out { warn(describe_left_out(gone)) }
 }
 
@@ -104,6 +108,12 @@ fn run(options: Options) -> Outcome {
         and (result is :small_heats)
           == meet.seed(read.events, options.draw).any(event => event.misses_minimum)
     }
+  }
+
+  // The entries that were left out are reported before the sheet, and only if the files are good.
+  claim before io.with_stdout(_) { report_left_out returned _ }
+  claim before report_left_out(reported) {
+    last read_meet returned read and reported == read.left_out
   }
 
   // There's only no sheet if a file can't be read, a file is refused or printing fails.

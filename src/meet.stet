@@ -1,11 +1,11 @@
 // Turns the entries file into a meet's events, and seeds them.
 part proofs/meet
 
-import ./entries { Entry }
+import ./entries { Entry, has_keys }
 import ./heats { Rules }
 import ./names
-import ./ranking { Entrant, are_different_swimmers }
-import ./repeats { LeftOut, has_no_repeats, is_repeat }
+import ./ranking { Entrant, are_different_swimmers, is_faster, is_same_swimmer }
+import ./repeats { LeftOut, are_best_of, has_no_repeats, is_repeat }
 import ./rows { Problem }
 import ./schedule { Listing }
 import ./seeding { Event, SeededEvent }
@@ -33,11 +33,6 @@ spec fn is_printed_before(a: Str, b: Str) -> Bool {
   (names.sort_key(a), a) < (names.sort_key(b), b)
 }
 
-// A proof only knows about a call inside a `filter` if that call is known to return.
-spec fn has_keys(all: [Entry]) -> Bool {
-  every entry in all { names.key(entry.event) returns _ }
-}
-
 // True if each entry's event is there once, in order, with exactly the swimmers who entered it.
 pub spec fn are_events_of(events: [Event], all: [Entry]) -> Bool {
   has_keys(all)
@@ -48,6 +43,17 @@ pub spec fn are_events_of(events: [Event], all: [Entry]) -> Bool {
     and (every event in events { event.entrants == entered_in(names.key(event.title), all) })
     and (every event in events { is_first_spelling(event.title, all) })
     and events.sorted((a, b) => is_printed_before(a.title, b.title))
+}
+
+// True if these are the swimmers of `entered`, each with the fastest time that they have there.
+pub spec fn have_fastest_times(entrants: [Entrant], entered: [Entrant]) -> Bool {
+  opaque
+  (every sent in entered { entrants.any(entrant => is_same_swimmer(entrant, sent)) })
+    and every entrant in entrants {
+      entered.has(entrant) and every sent in entered {
+        if is_same_swimmer(entrant, sent) { not is_faster(sent, entrant) }
+      }
+    }
 }
 
 // Returns the events in the order of their titles, all with the same rules. One bad entry fails the
@@ -66,12 +72,27 @@ pub fn read(file: [u8], rules: Rules, keeps_fastest: Bool = false) -> Meet {
     }
   }
 
+  // Nobody is seeded by a slower time than their best.
+  claim if succeeds and keeps_fastest {
+    every event in result.events {
+      have_fastest_times(event.entrants, entered_in(names.key(event.title), given.entries))
+    }
+  }
+
   contents = entries.read(file)
   sifted = repeats.sift(contents.entries, keeps_fastest)
   refuse_problems(contents.problems + sifted.problems)
 
   events = group_into_events(sifted.kept, rules)
   proof nobody_is_in_an_event_twice(events, chosen.kept)
+  prove every event in events {
+    if keeps_fastest {
+      have_fastest_times(event.entrants, entered_in(names.key(event.title), given.entries))
+    }
+  } by {
+    fastest_are_kept(names.key(event.title), chosen.kept, given.entries)
+  }
+
   Meet { events, left_out: sifted.left_out }
 }
 
@@ -101,11 +122,20 @@ pub fn read_listed(file: [u8], listed: [Listing], keeps_fastest: Bool = false) -
       and (keeps_fastest or has_no_repeats(given.entries))
       and are_all_listed(given.entries, listed))
   claim if succeeds {
-    are_listed_events(result.events, listed, chosen.kept) and result.left_out == chosen.left_out
+    are_all_listed(chosen.kept, listed)
+      and are_listed_events(result.events, listed, chosen.kept)
+      and result.left_out == chosen.left_out
   }
 
   claim if succeeds {
     every event in result.events { are_different_swimmers(event.entrants) }
+  }
+
+  // Nobody is seeded by a slower time than their best.
+  claim if succeeds and keeps_fastest {
+    every event in result.events {
+      have_fastest_times(event.entrants, entered_in(names.key(event.title), given.entries))
+    }
   }
 
   contents = entries.read(file)
@@ -116,6 +146,14 @@ pub fn read_listed(file: [u8], listed: [Listing], keeps_fastest: Bool = false) -
   events = fill_listed_events(sifted.kept, listed)
   prove every event in events { are_different_swimmers(event.entrants) } by {
     nobody_enters_twice(names.key(event.title), chosen.kept)
+  }
+
+  prove every event in events {
+    if keeps_fastest {
+      have_fastest_times(event.entrants, entered_in(names.key(event.title), given.entries))
+    }
+  } by {
+    fastest_are_kept(names.key(event.title), chosen.kept, given.entries)
   }
 
   Meet { events, left_out: sifted.left_out }
@@ -223,21 +261,41 @@ spec fn are_reordered(a: [Entry], b: [Entry]) -> Bool {
   is_permutation(a.map(without_line), b.map(without_line))
 }
 
+// A file that was read has been sifted, but a proof has to be told that the call returned.
+spec fn can_sift(all: [Entry], keeps_fastest: Bool) -> Bool {
+  repeats.sift(all, keeps_fastest) returns _
+}
+
 // Two files with the same entries are seeded alike, down to their events' titles and order.
-pub proof fn entry_order_is_ignored(a: [u8], b: [u8], rules: Rules, draw: Int) {
+pub proof fn entry_order_is_ignored(
+  a: [u8],
+  b: [u8],
+  rules: Rules,
+  keeps_fastest: Bool,
+  draw: Int,
+) {
   spec in_a = entries.read(a).entries
   spec in_b = entries.read(b).entries
   claim if are_reordered(in_a, in_b)
-      and read(a, rules) returns first
-      and read(b, rules) returns second {
+      and read(a, rules, keeps_fastest) returns first
+      and read(b, rules, keeps_fastest) returns second
+      and can_sift(in_a, keeps_fastest)
+      and can_sift(in_b, keeps_fastest) {
     if seed(first.events, draw) returns _ and seed(second.events, draw) returns _ {
       seed(first.events, draw) == seed(second.events, draw)
     }
   }
 
-  if are_reordered(in_a, in_b) and read(a, rules) returns first and read(b, rules) returns second {
+  if are_reordered(in_a, in_b)
+      and read(a, rules, keeps_fastest) returns first
+      and read(b, rules, keeps_fastest) returns second
+      and can_sift(in_a, keeps_fastest)
+      and can_sift(in_b, keeps_fastest) {
     if seed(first.events, draw) returns _ and seed(second.events, draw) returns _ {
-      same_seeding(in_a, in_b, first.events, second.events, rules, draw)
+      spec kept_a = repeats.sift(in_a, keeps_fastest).kept
+      spec kept_b = repeats.sift(in_b, keeps_fastest).kept
+      if keeps_fastest { same_entries_are_kept(in_a, in_b, kept_a, kept_b) }
+      same_seeding(kept_a, kept_b, first.events, second.events, rules, draw)
     }
   }
 }
@@ -251,14 +309,18 @@ pub proof fn other_events_are_ignored(
   b: [u8],
   b_listed: [Listing],
   b_at: Size,
+  keeps_fastest: Bool,
   draw: Int,
 ) {
   require a_at < a_listed.size, b_at < b_listed.size, a_listed[a_at] == b_listed[b_at]
 
   spec key = names.key(a_listed[a_at].title)
-  spec in_a = entered_in(key, entries.read(a).entries)
-  spec in_b = entered_in(key, entries.read(b).entries)
-  claim if read_listed(a, a_listed) returns first and read_listed(b, b_listed) returns second {
+  spec (all_a, all_b) = (entries.read(a).entries, entries.read(b).entries)
+  spec (in_a, in_b) = (entered_in(key, all_a), entered_in(key, all_b))
+  claim if read_listed(a, a_listed, keeps_fastest) returns first
+      and read_listed(b, b_listed, keeps_fastest) returns second
+      and can_sift(all_a, keeps_fastest)
+      and can_sift(all_b, keeps_fastest) {
     if is_permutation(in_a, in_b)
         and seed(first.events, draw) returns x
         and seed(second.events, draw) returns y {
@@ -266,8 +328,14 @@ pub proof fn other_events_are_ignored(
     }
   }
 
-  if read_listed(a, a_listed) returns first and read_listed(b, b_listed) returns second {
+  if read_listed(a, a_listed, keeps_fastest) returns first
+      and read_listed(b, b_listed, keeps_fastest) returns second
+      and can_sift(all_a, keeps_fastest)
+      and can_sift(all_b, keeps_fastest) {
     if is_permutation(in_a, in_b) {
+      spec kept_a = repeats.sift(all_a, keeps_fastest).kept
+      spec kept_b = repeats.sift(all_b, keeps_fastest).kept
+      if keeps_fastest { same_entrants_are_kept(key, all_a, all_b, kept_a, kept_b) }
       seeding.entry_order_is_ignored(first.events[a_at], second.events[b_at], draw)
     }
   }

@@ -1,7 +1,7 @@
 // Deals with swimmers who are entered more than once in an event.
-import ./entries { Entry }
+import ./entries { Entry, has_keys }
 import ./names
-import ./ranking { is_same_swimmer }
+import ./ranking { is_faster, is_same_swimmer }
 import ./rows { Problem }
 
 // An entry that gave way to the same swimmer's entry on another line.
@@ -25,8 +25,40 @@ pub spec fn has_no_repeats(all: [Entry]) -> Bool {
   }
 }
 
+// True if `a` is faster than `b`, or as fast with a spelling that sorts earlier.
+pub spec fn is_preferred(a: Entry, b: Entry) -> Bool {
+  if a.entrant.time != b.entrant.time { return is_faster(a.entrant, b.entrant) }
+
+  (a.entrant.name, a.entrant.team, a.event) < (b.entrant.name, b.entrant.team, b.event)
+}
+
+// True if `kept` has one of each swimmer's entries in each event, and none of theirs is preferred.
+pub spec fn are_best_of(kept: [Entry], all: [Entry]) -> Bool {
+  has_keys(all)
+    and has_no_repeats(kept)
+    and (every best in kept { all.has(best) })
+    and every entry in all {
+      any best in kept { is_repeat(best, entry) and not is_preferred(entry, best) }
+    }
+}
+
 // A repeat is a problem, unless the organizer has asked to keep the fastest.
 pub fn sift(take all: List<Entry>, keeps_fastest: Bool) -> Sifted {
+  claim result.problems.is_empty() == (keeps_fastest or has_no_repeats(old all))
+  claim if keeps_fastest {
+    are_best_of(result.kept, old all)
+  } else {
+    result.kept == old all and result.left_out.is_empty()
+  }
+
+  // Each entry is either kept or left out, and never both.
+  claim is_permutation(result.kept + result.left_out.map(gone => gone.entry), old all)
+
+  // The line that's named in an entry's place is kept, and is the same swimmer's in that event.
+  claim every gone in result.left_out {
+    any best in result.kept { best.line == gone.kept_line and is_repeat(best, gone.entry) }
+  }
+
   if keeps_fastest { return keep_fastest(all) }
 
   problems = find_repeats(all)
@@ -69,8 +101,31 @@ fn find_repeats(all: [Entry]) -> List<Problem> {
 
 // Keeps each swimmer's fastest entry in each event, and leaves out their others.
 fn keep_fastest(all: [Entry]) -> Sifted {
+  claim result.problems.is_empty() and are_best_of(result.kept, all)
+  claim is_permutation(result.kept + result.left_out.map(gone => gone.entry), all)
+  claim every gone in result.left_out {
+    any best in result.kept { best.line == gone.kept_line and is_repeat(best, gone.entry) }
+  }
+
+  positions = find_best(all)
   var sifted = Sifted {}
-  for at, best in find_best(all) {
+  for at, best in positions {
+    invariant sifted.problems.is_empty() and has_no_repeats(sifted.kept)
+    invariant is_permutation(sifted.kept + sifted.left_out.map(gone => gone.entry), all[..at])
+    invariant every i in 0..at {
+      if positions[i] == i { sifted.kept.has(all[i]) }
+    }
+
+    invariant every entry in sifted.kept {
+      any i in 0..at { positions[i] == i and all[i] == entry }
+    }
+
+    invariant every gone in sifted.left_out {
+      any i in 0..at {
+        gone.entry == all[i] and gone.kept_line == all[positions[i]].line
+      }
+    }
+
     if best == at {
       sifted.kept.push(all[at])
     } else {
@@ -84,9 +139,25 @@ fn keep_fastest(all: [Entry]) -> Sifted {
 // For each entry, returns the position of that swimmer's best in that event. Of entries that are
 // alike, the first is the best.
 fn find_best(all: [Entry]) -> List<Size> {
+  claim result.size == all.size and has_keys(all)
+  claim every at, best in result {
+    best < all.size and is_repeat(all[best], all[at]) and not is_preferred(all[at], all[best])
+  }
+
+  claim every i in 0..all.size {
+    every j in 0..all.size {
+      if is_repeat(all[i], all[j]) { result[i] == result[j] }
+    }
+  }
+
   keys = all.map(identity)
   var best = Map<Identity, Size>()
   for at, key in keys {
+    invariant every seen, leader in best { leader < at and keys[leader] == seen }
+    invariant every i in 0..at {
+      best.get(keys[i]) is some(leader) and not is_preferred(all[i], all[leader])
+    }
+
     edit leader = best.get_or_insert(key, at)
     if is_better(all[at], all[leader]) { leader = at }
   }
@@ -97,6 +168,8 @@ fn find_best(all: [Entry]) -> List<Size> {
 // Spelling settles a tie. The kept entry's spelling is printed, so taking the earlier line would
 // let the order of the entries show in the sheet.
 fn is_better(a: Entry, b: Entry) -> Bool {
+  claim result == is_preferred(a, b)
+
   (x, y) = (a.entrant, b.entrant)
   if x.time != y.time {
     return (x.time is none, x.time else 0) < (y.time is none, y.time else 0)

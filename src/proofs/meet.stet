@@ -129,3 +129,120 @@ proof fn same_seeding(
     }
   }
 }
+
+proof fn fastest_are_kept(key: Str, kept: [Entry], all: [Entry]) {
+  claim if are_best_of(kept, all) {
+    have_fastest_times(entered_in(key, kept), entered_in(key, all))
+  } by {
+    entrants_are_entries(key, kept)
+    entrants_are_entries(key, all)
+    none_is_preferred(kept, all)
+    unfold have_fastest_times(entered_in(key, kept), entered_in(key, all))
+  }
+}
+
+proof fn entrants_are_entries(key: Str, all: [Entry]) {
+  require has_keys(all)
+
+  claim every entrant in entered_in(key, all) {
+    any entry in all { entry.entrant == entrant and names.key(entry.event) == key }
+  }
+
+  claim every entry in all {
+    if names.key(entry.event) == key { entered_in(key, all).has(entry.entrant) }
+  }
+}
+
+proof fn none_is_preferred(kept: [Entry], all: [Entry]) {
+  require are_best_of(kept, all)
+
+  claim every best in kept {
+    every entry in all {
+      if is_repeat(best, entry) { not repeats.is_preferred(entry, best) }
+    }
+  }
+}
+
+proof fn same_entries_are_kept(a: [Entry], b: [Entry], kept_a: [Entry], kept_b: [Entry]) {
+  require are_reordered(a, b), are_best_of(kept_a, a), are_best_of(kept_b, b)
+
+  claim are_reordered(kept_a, kept_b)
+
+  kept_entries_carry_over(a, b, kept_a, kept_b)
+  kept_entries_carry_over(b, a, kept_b, kept_a)
+  same_members(kept_a.map(without_line), kept_b.map(without_line))
+}
+
+// Each is at least as good as the other, and only entries that are alike tie.
+proof fn kept_entries_carry_over(a: [Entry], b: [Entry], kept_a: [Entry], kept_b: [Entry]) {
+  require are_reordered(a, b), are_best_of(kept_a, a), are_best_of(kept_b, b)
+
+  claim every x in kept_a {
+    any y in kept_b { y.event == x.event and y.entrant == x.entrant }
+  }
+
+  same_entries(a, b)
+  same_entries(b, a)
+  none_is_preferred(kept_a, a)
+}
+
+proof fn same_entrants_are_kept(
+  key: Str,
+  a: [Entry],
+  b: [Entry],
+  kept_a: [Entry],
+  kept_b: [Entry],
+) {
+  require are_best_of(kept_a, a), are_best_of(kept_b, b)
+  require is_permutation(entered_in(key, a), entered_in(key, b))
+
+  claim is_permutation(entered_in(key, kept_a), entered_in(key, kept_b))
+
+  kept_entrants_carry_over(key, a, b, kept_a, kept_b)
+  kept_entrants_carry_over(key, b, a, kept_b, kept_a)
+  nobody_enters_twice(key, kept_a)
+  nobody_enters_twice(key, kept_b)
+  same_members(entered_in(key, kept_a), entered_in(key, kept_b))
+}
+
+proof fn kept_entrants_carry_over(
+  key: Str,
+  a: [Entry],
+  b: [Entry],
+  kept_a: [Entry],
+  kept_b: [Entry],
+) {
+  require are_best_of(kept_a, a), are_best_of(kept_b, b)
+  require is_permutation(entered_in(key, a), entered_in(key, b))
+
+  claim every entrant in entered_in(key, kept_a) { entered_in(key, kept_b).has(entrant) }
+
+  entrants_are_entries(key, a)
+  entrants_are_entries(key, b)
+  entrants_are_entries(key, kept_a)
+  entrants_are_entries(key, kept_b)
+  permutation_has_same_items(entered_in(key, a), entered_in(key, b))
+  none_is_preferred(kept_a, a)
+  prove every x in kept_a {
+    if names.key(x.event) == key {
+      any y in kept_b { names.key(y.event) == key and y.entrant == x.entrant }
+    }
+  } by {
+    if names.key(x.event) == key {
+      prove entered_in(key, b).has(x.entrant)
+      prove any twin in b { names.key(twin.event) == key and twin.entrant == x.entrant }
+      prove every y in kept_b {
+        if names.key(y.event) == key {
+          any twin in a { names.key(twin.event) == key and twin.entrant == y.entrant }
+        }
+      }
+    }
+  }
+}
+
+proof fn same_members<T: Exact>(a: [T], b: [T]) {
+  require a.all_distinct(x => x), b.all_distinct(x => x)
+  require every x in a { b.has(x) }, every x in b { a.has(x) }
+
+  claim is_permutation(a, b)
+}
