@@ -198,6 +198,7 @@ proof fn same_entrants_are_kept(
 
   claim is_permutation(entered_in(key, kept_a), entered_in(key, kept_b))
 
+  // Each list has all of the other's entrants, and none of them twice.
   kept_entrants_carry_over(key, a, b, kept_a, kept_b)
   kept_entrants_carry_over(key, b, a, kept_b, kept_a)
   nobody_enters_twice(key, kept_a)
