@@ -110,7 +110,8 @@ fn run(options: Options) -> Outcome {
     }
   }
 
-  // The entries that were left out are reported before the sheet, and only if the files are good.
+  // The entries that were left out are reported once, before the sheet, if the files are good.
+  claim report_left_out.calls.size <= 1
   claim before io.with_stdout(_) { report_left_out returned _ }
   claim before report_left_out(reported) {
     last read_meet returned read and reported == read.left_out
