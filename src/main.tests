@@ -827,3 +827,65 @@ test "--min-heat above --lanes is wrong even if every event has more lanes" with
     )
   })
 }
+
+// Runs the command on these rows in four lanes, where any heat is large enough.
+fn run_rows(rows: [Str], options: Str = "") -> CommandResult {
+  run_command("- --lanes 4 --draw 1 --min-heat 1 {options}", input: "{rows.join("\n")}\n")
+}
+
+test "--keep-fastest refuses namesakes whom an ignored column tells apart" with scenarios {
+  with_tool(() => {
+    (title, column) =
+      each(("club", "column 3 (club)"), (" Surname ", "column 3 (Surname)"), ("", "column 3"))
+    rows = ["event,name,{title},time", "50 Free,Ann Lee,Eels,30.00", "50 Free,Ann Lee,Otters,29.00"]
+    repeat = "line 3: Ann Lee is already entered in 50 Free, on line 2"
+    expect run_rows(rows, "--keep-fastest") == refused(["{repeat}, but {column} differs"])
+    expect run_rows(rows) == refused([repeat])
+  })
+}
+
+test "a blank differs from the swimmer's first line, which needn't be the fastest" with scenarios {
+  with_tool(() => {
+    rows = [
+      "event,name,team,time,course",
+      "100 Free,Ann,Eels,1:02.00,LCM",
+      "100 Free,Ann,Eels,1:01.50,LCM",
+      "100 Free,Bo,Eels,58.00,SCY",
+      "100 Free,Ann,Eels,1:05.00,",
+    ]
+    expect run_rows(rows, "--keep-fastest") == refused([
+      "line 5: Ann is already entered in 100 Free, on line 2, but column 5 (course) differs",
+    ])
+  })
+}
+
+test "a swimmer's lines may differ in notes, in spelling and between events" with scenarios {
+  with_tool(() => {
+    rows = [
+      "event,name,team,time,course,Notes",
+      "100 Free,Ann,Eels,1:02.00,LCM,first list",
+      "100 Free,Bo,Eels,1:03.00,SCY,",
+      "100 Free,Ann,Eels,1:01.50, lcm,resent",
+      "200 Free,Ann,Eels,2:10.00,SCY,",
+    ]
+    expect run_rows(rows, "--keep-fastest") == CommandResult {
+      stdout: """
+        HEAT SHEET
+        4 lanes, 3 heats circle seeded, minimum heat size 1, draw 1
+
+        100 Free
+        ========
+        Heat  Lane  Name  Team     Time
+           1     2  Ann   Eels  1:01.50
+           1     3  Bo    Eels  1:03.00
+
+        200 Free
+        ========
+        Heat  Lane  Name  Team     Time
+           1     2  Ann   Eels  2:10.00
+
+        """,
+      stderr: "heats: line 2: left out Ann, since line 4 is kept\n",
+    }
+  })
+}
