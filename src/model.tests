@@ -5,6 +5,7 @@ import random
 import sha256
 import ./heats { Rules }
 import ./meet
+import ./rows { Problem }
 import ./schedule
 import ./sheet
 
@@ -371,5 +372,99 @@ test "keeping the fastest gives the sheet of the model's kept lines, in any orde
     expect reports(whole) == left_out
 
     rng.shuffle(edit swimmers)
+  }
+}
+
+// Titles for the columns that the sheet doesn't use, and what a message should add to their number.
+table Extra | title: Str     | named: Str  | is_notes: Bool {
+  club      | "club"         | " (club)"   | false
+  course    | " Course "     | " (Course)" | false
+  note      | "note"         | " (note)"   | false
+  untitled  | ""             | ""          | false
+  hidden    | "\u{200b}"     | ""          | false
+  notes     | "notes"        | ""          | true
+  shouted   | " NO\u{ad}TES" | ""          | true
+}
+
+// A line of the entries, with the plain spelling of its cell in each extra column.
+data WideLine { swimmer: Swimmer, cells: List<Text> }
+
+// Most cells are the swimmer's usual one for the event, so that many files are accepted.
+fn random_wide_line(take swimmer: Swimmer, extras: [Extra], edit rng: random.Rng) -> WideLine {
+  words: List<Text> = ["", "o'neil-lee", "oneil-lee", "st mary's"]
+  usual = Int(swimmer.race) + swimmer.team.size
+  var cells = List<Text>()
+  for at, extra in extras {
+    is_odd = extra.is_notes or rng.below(12) == 0
+    cells.push(words[if is_odd { rng.below(4) } else { (usual + at) % 4 }])
+  }
+
+  WideLine { swimmer, cells }
+}
+
+// Each extra column comes just before one of the usual four, or after them all.
+fn wide_file(lines: [WideLine], extras: [Extra], edit rng: random.Rng) -> Text {
+  var rows = entries_file(lines.map(line => line.swimmer))
+    .lines()
+    .map(row => { row.split(',').map(cell => copy cell) })
+
+  for at, extra in extras {
+    rows[0].insert(2 * at, extra.title)
+    for number, line in lines {
+      (word, spelling) = (line.cells[at], Spelling.all[rng.below(Spelling.all.size)])
+      blank = ["", " ", "\u{200b}"][rng.below(3)]
+      rows[number + 1].insert(2 * at, if word.is_empty() { blank } else { spelling.typed(word) })
+    }
+  }
+
+  rows.map(row => row.join(",")).join("\n")
+}
+
+fn model_disagreements(lines: [WideLine], extras: [Extra]) -> List<Problem> {
+  var problems = List<Problem>()
+  for at, line in lines {
+    own = line.swimmer
+    first = lines.find_where(other => {
+      (other.swimmer.race, other.swimmer.name, other.swimmer.team) == (own.race, own.name, own.team)
+    }) else panic("the line itself is the swimmer's")
+
+    for column, extra in extras {
+      if extra.is_notes or line.cells[column] == lines[first].cells[column] { continue }
+
+      (name, race) = (own.name_spelling.shown(own.name), own.race_spelling.shown(own.race.title))
+      repeat = "{name} is already entered in {race}, on line {first + 2}"
+      message = "{repeat}, but column {2 * column + 1}{extra.named} differs"
+      problems.push(Problem { line: at + 2, message })
+      break
+    }
+  }
+
+  problems
+}
+
+test "a line is left out just when it agrees in every column but the time and the notes" (
+  sendings: Small,
+  seed: Int,
+) {
+  var rng = random.new(seed), lines = List<WideLine>()
+  extras = List.filled_by(1 + rng.below(5), _ => Extra.all[rng.below(Extra.all.size)])
+  for _ in 0..sendings {
+    for swimmer in random_swimmers(1 + rng.below(4), edit rng) {
+      lines.push(random_wide_line(swimmer, extras, edit rng))
+    }
+  }
+
+  file = wide_file(lines, extras, edit rng)
+  usual = Rules { lanes: 4, circle_heats: 3, min_heat: 1 }
+  listed = Race.all.map(race => schedule.Listing { title: race.title, rules: usual })
+  problems = model_disagreements(lines, extras)
+  if problems.is_empty() {
+    left_out = model_keep_fastest(lines.map(line => line.swimmer)).1
+    expect reports(meet.read(file, usual, keeps_fastest: true)) == left_out
+    expect reports(meet.read_listed(file, listed, keeps_fastest: true)) == left_out
+  } else {
+    bad = meet.BadEntries { problems }
+    expect meet.read(file, usual, keeps_fastest: true) fails bad
+    expect meet.read_listed(file, listed, keeps_fastest: true) fails bad
   }
 }
