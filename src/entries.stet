@@ -5,14 +5,26 @@ import ./ranking { Entrant }
 import ./rows { Problem, next_row }
 import ./times
 
-pub data Entry { line: Int, event: Text, entrant: Entrant }
+// `details` has the row's cell, as it was typed, in each of the file's detail columns.
+pub data Entry { line: Int, event: Text, entrant: Entrant, details: List<Text> = [] }
+
+// A column that the sheet doesn't use, but that may tell two swimmers or two times apart, such as
+// club or course. That's any other column but the notes.
+pub data DetailColumn { at: Size, title: Text }
 
 // Each row that isn't blank is an entry or a problem. After a problem with the header, the encoding
 // or the quotes, the rest of the file isn't read.
 pub data Contents { entries: List<Entry> = [], problems: List<Problem> = [] }
 
 // Where each column is in a row, and how many there are.
-data Columns { event: Size, name: Size, team: Size?, time: Size, count: Size }
+data Columns {
+  event: Size,
+  name: Size,
+  team: Size?,
+  time: Size,
+  details: List<DetailColumn>,
+  count: Size,
+}
 
 // A proof only knows about a call inside a `filter` if that call is known to return.
 pub spec fn has_keys(all: [Entry]) -> Bool {
@@ -101,12 +113,35 @@ fn find_columns(header: [Text], line: Int) -> Columns {
       and result.team == header.find_where(title => names.key(title) == "team")
   }
 
+  claim if succeeds { are_detail_columns(result.details, header) }
+
   keys = header.map(title => names.key(title))
   rows.refuse_repeated_columns(keys, ["event", "name", "team", "time"], line)
 
   (some(event), some(name), some(time)) = (keys.find("event"), keys.find("name"), keys.find("time"))
     else fail Problem { line, message: "the header needs the columns event, name and time" }
-  Columns { event, name, team: keys.find("team"), time, count: header.size }
+  details = find_detail_columns(header)
+  Columns { event, name, team: keys.find("team"), time, details, count: header.size }
+}
+
+// True if these are just the columns with some other title than the sheet's four and notes.
+spec fn are_detail_columns(columns: [DetailColumn], header: [Text]) -> Bool {
+  every at, title in header {
+    columns.any(column => column.at == at)
+      == (names.key(title) is not "event" | "name" | "team" | "time" | "notes")
+  }
+}
+
+fn find_detail_columns(header: [Text]) -> List<DetailColumn> {
+  claim are_detail_columns(result, header)
+
+  var columns = List<DetailColumn>()
+  for at, title in header {
+    if names.key(title) is "event" | "name" | "team" | "time" | "notes" { continue }
+    columns.push(DetailColumn { at, title: names.visible(title) })
+  }
+
+  columns
 }
 
 fn read_entry(row: [Text], columns: Columns, line: Int) -> Entry {
@@ -115,6 +150,8 @@ fn read_entry(row: [Text], columns: Columns, line: Int) -> Entry {
       and result.entrant.name == names.tidy(row[columns.name])
       and result.entrant.team == (if columns.team is some(at) { names.tidy(row[at]) } else { "" })
       and result.entrant.time == times.parse(names.visible(row[columns.time]))
+      and result.details.size == columns.details.size
+      and every at, column in columns.details { result.details[at] == row[column.at] }
   }
 
   rows.refuse_line_breaks(row, line)
@@ -138,5 +175,6 @@ fn read_entry(row: [Text], columns: Columns, line: Int) -> Entry {
     fail Problem { line, message: "\"{typed_time}\" {fault}" }
   }
 
-  Entry { line, event, entrant: Entrant { name, team, time } }
+  details = columns.details.map(column => copy row[column.at])
+  Entry { line, event, entrant: Entrant { name, team, time }, details }
 }

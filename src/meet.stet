@@ -255,10 +255,11 @@ pub fn seed(events: [Event], draw: Int) -> List<SeededEvent> {
   events.map(event => seeding.seed(event, draw))
 }
 
-spec fn without_line(entry: Entry) -> Entry { Entry { ..entry, line: 0 } }
+// Neither an entry's line nor its details show on the sheet.
+spec fn as_seeded(entry: Entry) -> Entry { Entry { ..entry, line: 0, details: [] } }
 
 spec fn are_reordered(a: [Entry], b: [Entry]) -> Bool {
-  is_permutation(a.map(without_line), b.map(without_line))
+  is_permutation(a.map(as_seeded), b.map(as_seeded))
 }
 
 // A file that was read has been sifted, but a proof has to be told that the call returned.
@@ -362,5 +363,5 @@ pub proof fn repeats_are_found_in_any_order(a: [Entry], b: [Entry]) {
 
   claim has_no_repeats(a) == has_no_repeats(b)
 
-  permutation_all_pairs(a.map(without_line), b.map(without_line), (x, y) => not is_repeat(x, y))
+  permutation_all_pairs(a.map(as_seeded), b.map(as_seeded), (x, y) => not is_repeat(x, y))
 }

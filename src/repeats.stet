@@ -25,6 +25,12 @@ pub spec fn has_no_repeats(all: [Entry]) -> Bool {
   }
 }
 
+// True if these have the same cell, under some spelling, in every detail column.
+pub spec fn agree(a: Entry, b: Entry) -> Bool {
+  a.details.size == b.details.size
+    and every at in 0..a.details.size { names.key(a.details[at]) == names.key(b.details[at]) }
+}
+
 // True if `a` is faster than `b`, or as fast with a spelling that sorts earlier.
 pub spec fn is_preferred(a: Entry, b: Entry) -> Bool {
   if a.entrant.time != b.entrant.time { return is_faster(a.entrant, b.entrant) }
@@ -57,6 +63,15 @@ pub fn sift(take all: List<Entry>, keeps_fastest: Bool) -> Sifted {
   // The line that's named in an entry's place is kept, and is the same swimmer's in that event.
   claim every gone in result.left_out {
     any best in result.kept { best.line == gone.kept_line and is_repeat(best, gone.entry) }
+  }
+
+  // Nobody loses their lane to a line that the file tells apart from theirs.
+  claim if result.problems.is_empty() {
+    every gone in result.left_out {
+      any best in result.kept {
+        best.line == gone.kept_line and is_repeat(best, gone.entry) and agree(best, gone.entry)
+      }
+    }
   }
 
   if keeps_fastest { return keep_fastest(all) }

@@ -102,7 +102,7 @@ proof fn same_entrants(key: Str, a: [Entry], b: [Entry]) {
 proof fn lines_are_ignored(key: Str, all: [Entry]) {
   require has_keys(all)
 
-  claim entered_in(key, all.map(without_line)) == entered_in(key, all)
+  claim entered_in(key, all.map(as_seeded)) == entered_in(key, all)
 
   if all.last() is some(last) {
     spec earlier = all[..all.size - 1]
@@ -170,7 +170,7 @@ proof fn same_entries_are_kept(a: [Entry], b: [Entry], kept_a: [Entry], kept_b: 
 
   kept_entries_carry_over(a, b, kept_a, kept_b)
   kept_entries_carry_over(b, a, kept_b, kept_a)
-  same_members(kept_a.map(without_line), kept_b.map(without_line))
+  same_members(kept_a.map(as_seeded), kept_b.map(as_seeded))
 }
 
 // Each is at least as good as the other, and only entries that are alike tie.
