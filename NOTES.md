@@ -22,6 +22,7 @@ None.
 9. An event's heats, lanes and alternates depend only on its own entries, its own settings and the
    draw number, never on another event or the order of either file.
 10. With `--keep-fastest`, a swimmer's time on the sheet is the fastest that they entered in that event.
+11. A line is only left out for one that agrees with it in every column but the time and the notes.
 
 Rules 2 to 5 hold in each event with its own settings.
 
@@ -67,6 +68,9 @@ Rules 2 to 5 hold in each event with its own settings.
 - With `--keep-fastest`, if several of a swimmer's lines share the best time, or none has a time, the
   one whose spelling sorts first is kept: by name, then team, then event. Their order can't decide,
   since the spelling shows on the sheet (rule 6). Of lines that are spelled alike, the first is kept.
+- A line that can't be read, such as one with a bad time, doesn't count as a swimmer's first line.
+- When a line disagrees with the swimmer's first, the column is named by its number, from 1, and by
+  its title if it has one.
 - A line that's left out has no say in how its event's title is spelled.
 - The lines that are left out are reported before the sheet is written, so they're all reported even
   if the sheet is cut short. Their names' spaces are tidied, as on the sheet.

@@ -14,7 +14,11 @@ pub data DetailColumn { at: Size, title: Text }
 
 // Each row that isn't blank is an entry or a problem. After a problem with the header, the encoding
 // or the quotes, the rest of the file isn't read.
-pub data Contents { entries: List<Entry> = [], problems: List<Problem> = [] }
+pub data Contents {
+  entries: List<Entry> = [],
+  detail_columns: List<DetailColumn> = [],
+  problems: List<Problem> = [],
+}
 
 // Where each column is in a row, and how many there are.
 data Columns {
@@ -81,6 +85,7 @@ fn read_into(edit contents: Contents, text: Str, separator: csv.Separator) {
   header_line = reader.line
   rows.refuse_line_breaks(reader.row, header_line)
   columns = find_columns(reader.row, header_line)
+  contents.detail_columns = columns.details
 
   while next_row(edit reader) {
     invariant contents.entries.size + contents.problems.size == next_row.calls.size - 1

@@ -19,8 +19,10 @@ test "each row is an entry" {
 
 test "a spreadsheet's export is read, with any columns in any order and no team" {
   file = "\u{feff}Time,Age, NAME ,Event\r\n,,,\r\n\r\n28.5,12,Ann,50 Free\r\n,,,\r\n"
-  expect read(file.replace(",", each(",", ";", "\t", "|")))
-    == Contents { entries: [Entry { ..entry(4, "Ann", "", 2850), details: ["12"] }] }
+  expect read(file.replace(",", each(",", ";", "\t", "|"))) == Contents {
+    entries: [Entry { ..entry(4, "Ann", "", 2850), details: ["12"] }],
+    detail_columns: [DetailColumn { at: 1, title: "Age" }],
+  }
 }
 
 test "the header alone decides the separator, so the order of the rows can't" {

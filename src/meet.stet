@@ -1,11 +1,11 @@
 // Turns the entries file into a meet's events, and seeds them.
 part proofs/meet
 
-import ./entries { Entry, has_keys }
+import ./entries { Contents, Entry, has_keys }
 import ./heats { Rules }
 import ./names
 import ./ranking { Entrant, are_different_swimmers, is_faster, is_same_swimmer }
-import ./repeats { LeftOut, are_best_of, has_no_repeats, is_repeat }
+import ./repeats { LeftOut, are_allowed, are_best_of, has_no_repeats, is_repeat }
 import ./rows { Problem }
 import ./schedule { Listing }
 import ./seeding { Event, SeededEvent }
@@ -60,8 +60,8 @@ pub spec fn have_fastest_times(entrants: [Entrant], entered: [Entrant]) -> Bool 
 // whole file, since a sheet without it would leave a swimmer out.
 pub fn read(file: [u8], rules: Rules, keeps_fastest: Bool = false) -> Meet {
   spec given = entries.read(file)
-  spec chosen = repeats.sift(given.entries, keeps_fastest)
-  claim succeeds == (given.problems.is_empty() and (keeps_fastest or has_no_repeats(given.entries)))
+  spec chosen = repeats.sift(given.entries, given.detail_columns, keeps_fastest)
+  claim succeeds == (given.problems.is_empty() and are_allowed(given.entries, keeps_fastest))
   claim if succeeds {
     are_events_of(result.events, chosen.kept) and result.left_out == chosen.left_out
   }
@@ -80,7 +80,7 @@ pub fn read(file: [u8], rules: Rules, keeps_fastest: Bool = false) -> Meet {
   }
 
   contents = entries.read(file)
-  sifted = repeats.sift(contents.entries, keeps_fastest)
+  sifted = repeats.sift(contents.entries, contents.detail_columns, keeps_fastest)
   refuse_problems(contents.problems + sifted.problems)
 
   events = group_into_events(sifted.kept, rules)
@@ -116,10 +116,10 @@ pub spec fn are_listed_events(events: [Event], listed: [Listing], all: [Entry]) 
 // other event is a bad one, even if it would be left out.
 pub fn read_listed(file: [u8], listed: [Listing], keeps_fastest: Bool = false) -> Meet {
   spec given = entries.read(file)
-  spec chosen = repeats.sift(given.entries, keeps_fastest)
+  spec chosen = repeats.sift(given.entries, given.detail_columns, keeps_fastest)
   claim succeeds
     == (given.problems.is_empty()
-      and (keeps_fastest or has_no_repeats(given.entries))
+      and are_allowed(given.entries, keeps_fastest)
       and are_all_listed(given.entries, listed))
   claim if succeeds {
     are_all_listed(chosen.kept, listed)
@@ -140,7 +140,7 @@ pub fn read_listed(file: [u8], listed: [Listing], keeps_fastest: Bool = false) -
 
   contents = entries.read(file)
   unlisted = find_unlisted(contents.entries, listed)
-  sifted = repeats.sift(contents.entries, keeps_fastest)
+  sifted = repeats.sift(contents.entries, contents.detail_columns, keeps_fastest)
   refuse_problems(contents.problems + unlisted + sifted.problems)
 
   events = fill_listed_events(sifted.kept, listed)
@@ -263,8 +263,8 @@ spec fn are_reordered(a: [Entry], b: [Entry]) -> Bool {
 }
 
 // A file that was read has been sifted, but a proof has to be told that the call returned.
-spec fn can_sift(all: [Entry], keeps_fastest: Bool) -> Bool {
-  repeats.sift(all, keeps_fastest) returns _
+spec fn can_sift(given: Contents, keeps_fastest: Bool) -> Bool {
+  repeats.sift(given.entries, given.detail_columns, keeps_fastest) returns _
 }
 
 // Two files with the same entries are seeded alike, down to their events' titles and order.
@@ -280,8 +280,8 @@ pub proof fn entry_order_is_ignored(
   claim if are_reordered(in_a, in_b)
       and read(a, rules, keeps_fastest) returns first
       and read(b, rules, keeps_fastest) returns second
-      and can_sift(in_a, keeps_fastest)
-      and can_sift(in_b, keeps_fastest) {
+      and can_sift(entries.read(a), keeps_fastest)
+      and can_sift(entries.read(b), keeps_fastest) {
     if seed(first.events, draw) returns _ and seed(second.events, draw) returns _ {
       seed(first.events, draw) == seed(second.events, draw)
     }
@@ -290,11 +290,11 @@ pub proof fn entry_order_is_ignored(
   if are_reordered(in_a, in_b)
       and read(a, rules, keeps_fastest) returns first
       and read(b, rules, keeps_fastest) returns second
-      and can_sift(in_a, keeps_fastest)
-      and can_sift(in_b, keeps_fastest) {
+      and can_sift(entries.read(a), keeps_fastest)
+      and can_sift(entries.read(b), keeps_fastest) {
     if seed(first.events, draw) returns _ and seed(second.events, draw) returns _ {
-      spec kept_a = repeats.sift(in_a, keeps_fastest).kept
-      spec kept_b = repeats.sift(in_b, keeps_fastest).kept
+      spec kept_a = repeats.sift(in_a, entries.read(a).detail_columns, keeps_fastest).kept
+      spec kept_b = repeats.sift(in_b, entries.read(b).detail_columns, keeps_fastest).kept
       if keeps_fastest { same_entries_are_kept(in_a, in_b, kept_a, kept_b) }
       same_seeding(kept_a, kept_b, first.events, second.events, rules, draw)
     }
@@ -320,8 +320,8 @@ pub proof fn other_events_are_ignored(
   spec (in_a, in_b) = (entered_in(key, all_a), entered_in(key, all_b))
   claim if read_listed(a, a_listed, keeps_fastest) returns first
       and read_listed(b, b_listed, keeps_fastest) returns second
-      and can_sift(all_a, keeps_fastest)
-      and can_sift(all_b, keeps_fastest) {
+      and can_sift(entries.read(a), keeps_fastest)
+      and can_sift(entries.read(b), keeps_fastest) {
     if is_permutation(in_a, in_b)
         and seed(first.events, draw) returns x
         and seed(second.events, draw) returns y {
@@ -331,11 +331,11 @@ pub proof fn other_events_are_ignored(
 
   if read_listed(a, a_listed, keeps_fastest) returns first
       and read_listed(b, b_listed, keeps_fastest) returns second
-      and can_sift(all_a, keeps_fastest)
-      and can_sift(all_b, keeps_fastest) {
+      and can_sift(entries.read(a), keeps_fastest)
+      and can_sift(entries.read(b), keeps_fastest) {
     if is_permutation(in_a, in_b) {
-      spec kept_a = repeats.sift(all_a, keeps_fastest).kept
-      spec kept_b = repeats.sift(all_b, keeps_fastest).kept
+      spec kept_a = repeats.sift(all_a, entries.read(a).detail_columns, keeps_fastest).kept
+      spec kept_b = repeats.sift(all_b, entries.read(b).detail_columns, keeps_fastest).kept
       if keeps_fastest { same_entrants_are_kept(key, all_a, all_b, kept_a, kept_b) }
       seeding.entry_order_is_ignored(first.events[a_at], second.events[b_at], draw)
     }

@@ -1,5 +1,5 @@
 // Deals with swimmers who are entered more than once in an event.
-import ./entries { Entry, has_keys }
+import ./entries { DetailColumn, Entry, has_keys }
 import ./names
 import ./ranking { is_faster, is_same_swimmer }
 import ./rows { Problem }
@@ -26,9 +26,20 @@ pub spec fn has_no_repeats(all: [Entry]) -> Bool {
 }
 
 // True if these have the same cell, under some spelling, in every detail column.
-pub spec fn agree(a: Entry, b: Entry) -> Bool {
-  a.details.size == b.details.size
-    and every at in 0..a.details.size { names.key(a.details[at]) == names.key(b.details[at]) }
+pub spec fn agree(a: Entry, b: Entry) -> Bool { detail_keys(a) == detail_keys(b) }
+
+// True if nothing but the time, the notes and spelling tells a swimmer's lines in an event apart.
+pub spec fn all_repeats_agree(all: [Entry]) -> Bool {
+  every a in all {
+    every b in all {
+      if is_repeat(a, b) { agree(a, b) }
+    }
+  }
+}
+
+// True if there's nothing wrong with whatever repeats there are.
+pub spec fn are_allowed(all: [Entry], keeps_fastest: Bool) -> Bool {
+  if keeps_fastest { all_repeats_agree(all) } else { has_no_repeats(all) }
 }
 
 // True if `a` is faster than `b`, or as fast with a spelling that sorts earlier.
@@ -48,9 +59,9 @@ pub spec fn are_best_of(kept: [Entry], all: [Entry]) -> Bool {
     }
 }
 
-// A repeat is a problem, unless the organizer has asked to keep the fastest.
-pub fn sift(take all: List<Entry>, keeps_fastest: Bool) -> Sifted {
-  claim result.problems.is_empty() == (keeps_fastest or has_no_repeats(old all))
+// A repeat is a problem, unless the organizer has asked to keep the fastest and its details agree.
+pub fn sift(take all: List<Entry>, columns: [DetailColumn], keeps_fastest: Bool) -> Sifted {
+  claim result.problems.is_empty() == are_allowed(old all, keeps_fastest)
   claim if keeps_fastest {
     are_best_of(result.kept, old all)
   } else {
@@ -74,7 +85,9 @@ pub fn sift(take all: List<Entry>, keeps_fastest: Bool) -> Sifted {
     }
   }
 
-  if keeps_fastest { return keep_fastest(all) }
+  if keeps_fastest {
+    return Sifted { ..keep_fastest(all), problems: find_disagreements(all, columns) }
+  }
 
   problems = find_repeats(all)
   Sifted { kept: all, problems }
@@ -104,14 +117,63 @@ fn find_repeats(all: [Entry]) -> List<Problem> {
 
     key = identity(entry)
     if first_lines.get(key) is some(first) {
-      message = "{entry.entrant.name} is already entered in {entry.event}, on line {first}"
-      problems.push(Problem { line: entry.line, message })
+      problems.push(Problem { line: entry.line, message: describe_repeat(entry, first) })
     } else {
       first_lines[key] = entry.line
     }
   }
 
   problems
+}
+
+fn describe_repeat(entry: Entry, first_line: Int) -> Text {
+  "{entry.entrant.name} is already entered in {entry.event}, on line {first_line}"
+}
+
+// A line is a problem if its details differ from those of that swimmer's first line in the event.
+fn find_disagreements(all: [Entry], columns: [DetailColumn]) -> List<Problem> {
+  claim result.is_empty() == all_repeats_agree(all)
+
+  // Most files have no details, and then there's no need to work out who each line is for.
+  if all.all(entry => entry.details.is_empty()) { return [] }
+
+  swimmers = all.map(identity)
+  details = all.map(detail_keys)
+  var firsts = Map<Identity, Size>(), problems = List<Problem>()
+  for at, swimmer in swimmers {
+    invariant every seen, first in firsts { first < at and swimmers[first] == seen }
+    invariant every i in 0..at { firsts.has(swimmers[i]) }
+    invariant if problems.is_empty() {
+      every i in 0..at {
+        firsts.get(swimmers[i]) is some(first) and details[i] == details[first]
+      }
+    } else {
+      not all_repeats_agree(all)
+    }
+
+    first = firsts.get_or_insert(swimmer, at)
+    if details[at] == details[first] { continue }
+
+    column = describe_column(columns[first_difference(details[at], details[first])])
+    message = "{describe_repeat(all[at], all[first].line)}, but {column} differs"
+    problems.push(Problem { line: all[at].line, message })
+  }
+
+  problems
+}
+
+fn detail_keys(entry: Entry) -> List<Text> { entry.details.map(cell => names.key(cell)) }
+
+fn first_difference(a: [Text], b: [Text]) -> Size {
+  var at = 0
+  while a[at] == b[at] { at += 1 }
+  at
+}
+
+// The number is there since a title can be blank, or the same as another.
+fn describe_column(column: DetailColumn) -> Text {
+  number = "column {column.at + 1}"
+  if column.title.is_empty() { number } else { "{number} ({column.title})" }
 }
 
 // Keeps each swimmer's fastest entry in each event, and leaves out their others.

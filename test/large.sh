@@ -64,3 +64,14 @@ awk -F, '{ name[NR] = $2; kept[NR] = $4 == "NT" ? NR : NR + 200000 } END {
     printf "heats: line %d: left out %s, since line %d is kept\n", at + 1, shown, kept[i] + 1
   }
 }' rows | cmp - reported
+
+# The same lines with a course, on which only the very last disagrees with its swimmer's first.
+code=0
+{ echo event,name,team,time,course; cat resent rows resent | sed 's/$/,LCM/; $s/LCM$/SCY/'; } |
+  "$PROGRAM" - --lanes 8 --draw 2027 --keep-fastest > no_sheet 2> reported || code=$?
+test "$code" = 1
+test ! -s no_sheet
+cmp - reported <<END
+heats: line 600001: SWIMMER199999 is already entered in Event 1001, on line 200001, but column 5 (course) differs
+heats: no sheet was printed
+END
