@@ -72,5 +72,8 @@ Rules 2 to 5 hold in each event with its own settings.
 - When a line disagrees with the swimmer's first, the column is named by its number, from 1, and by
   its title if it has one.
 - A line that's left out has no say in how its event's title is spelled.
-- The lines that are left out are reported before the sheet is written, so they're all reported even
-  if the sheet is cut short. Their names' spaces are tidied, as on the sheet.
+- Left-out lines and look-alikes are reported before the sheet is written, so they're all reported
+  even if the sheet is cut short. Their names' spaces are tidied, as on the sheet.
+- For look-alikes, accents are ignored as a search box ignores them. So ø, ł, ı and æ match o, l, i
+  and ae, and wide letters match plain ones, but й doesn't match и, and the vowel signs of Hindi or
+  Thai count. Accents in an event's title count, and the ignored columns don't.

@@ -3,6 +3,7 @@ import cli
 import io
 import ./heats { HeatCount, HeatSize, Rules }
 import ./lanes { LaneCount }
+import ./look_alikes { LookAlike }
 import ./meet { Meet }
 import ./repeats { LeftOut }
 import ./rows { Problem }
@@ -52,6 +53,18 @@ fn report_left_out(left_out: [LeftOut]) {
 
 fn describe_left_out(gone: LeftOut) -> Text {
   "line {gone.entry.line}: left out {gone.entry.entrant.name}, since line {gone.kept_line} is kept"
+}
+
+fn warn_of_look_alikes(found: [LookAlike]) {
+  // Each gets one warning, in order.
+  claim warn.calls.size == found.size
+  claim before warn(message) { message == describe_look_alike(found[warn.calls.size]) }
+
+  for alike in found { warn(describe_look_alike(alike)) }
+}
+
+fn describe_look_alike(alike: LookAlike) -> Text {
+  "line {alike.line}: {alike.name} may be the swimmer on line {alike.earlier_line}"
 }
 
 // Reads standard input if there's no path.
@@ -117,6 +130,13 @@ fn run(options: Options) -> Outcome {
     last read_meet returned read and reported == read.left_out
   }
 
+  // So are the look-alikes, after those.
+  claim warn_of_look_alikes.calls.size <= 1
+  claim before io.with_stdout(_) { warn_of_look_alikes returned _ }
+  claim before warn_of_look_alikes(found) {
+    report_left_out returned _ and last read_meet returned read and found == read.look_alikes
+  }
+
   // There's only no sheet if a file can't be read, a file is refused or printing fails.
   claim (result is :unreadable) == (io.reader_or_stdin failed _ or io.Reader.read_all failed _)
   claim (result is :bad_events) == schedule.read failed _
@@ -144,8 +164,9 @@ fn run(options: Options) -> Outcome {
     }
   }
 
-  // This comes first, since a reader that stops early, as `head` does, ends the program.
+  // These come first, since a reader that stops early, as `head` does, ends the program.
   report_left_out(accepted.left_out)
+  warn_of_look_alikes(accepted.look_alikes)
 
   seeded = meet.seed(accepted.events, options.draw)
   text = sheet.format(seeded, rules, options.draw, shows_settings: events_file is not none)

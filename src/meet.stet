@@ -3,6 +3,7 @@ part proofs/meet
 
 import ./entries { Contents, Entry, has_keys }
 import ./heats { Rules }
+import ./look_alikes { LookAlike }
 import ./names
 import ./ranking { Entrant, are_different_swimmers, is_faster, is_same_swimmer }
 import ./repeats { LeftOut, are_allowed, are_best_of, has_no_repeats, is_repeat }
@@ -10,8 +11,8 @@ import ./rows { Problem }
 import ./schedule { Listing }
 import ./seeding { Event, SeededEvent }
 
-// The events have just the entries that were kept. The others are in line order.
-pub data Meet { events: List<Event>, left_out: List<LeftOut> }
+// The events have just the entries that were kept. The other lists are in line order.
+pub data Meet { events: List<Event>, left_out: List<LeftOut>, look_alikes: List<LookAlike> }
 
 // The problems are in line order.
 pub data BadEntries { problems: List<Problem> }
@@ -63,7 +64,9 @@ pub fn read(file: [u8], rules: Rules, keeps_fastest: Bool = false) -> Meet {
   spec chosen = repeats.sift(given.entries, given.detail_columns, keeps_fastest)
   claim succeeds == (given.problems.is_empty() and are_allowed(given.entries, keeps_fastest))
   claim if succeeds {
-    are_events_of(result.events, chosen.kept) and result.left_out == chosen.left_out
+    are_events_of(result.events, chosen.kept)
+      and result.left_out == chosen.left_out
+      and result.look_alikes == look_alikes.find(chosen.kept)
   }
 
   claim if succeeds {
@@ -93,7 +96,7 @@ pub fn read(file: [u8], rules: Rules, keeps_fastest: Bool = false) -> Meet {
     fastest_are_kept(names.key(event.title), chosen.kept, given.entries)
   }
 
-  Meet { events, left_out: sifted.left_out }
+  Meet { events, left_out: sifted.left_out, look_alikes: look_alikes.find(sifted.kept) }
 }
 
 // True if each entry is for an event that's listed, under some spelling.
@@ -125,6 +128,7 @@ pub fn read_listed(file: [u8], listed: [Listing], keeps_fastest: Bool = false) -
     are_all_listed(chosen.kept, listed)
       and are_listed_events(result.events, listed, chosen.kept)
       and result.left_out == chosen.left_out
+      and result.look_alikes == look_alikes.find(chosen.kept)
   }
 
   claim if succeeds {
@@ -156,7 +160,7 @@ pub fn read_listed(file: [u8], listed: [Listing], keeps_fastest: Bool = false) -
     fastest_are_kept(names.key(event.title), chosen.kept, given.entries)
   }
 
-  Meet { events, left_out: sifted.left_out }
+  Meet { events, left_out: sifted.left_out, look_alikes: look_alikes.find(sifted.kept) }
 }
 
 fn refuse_problems(problems: [Problem]) {

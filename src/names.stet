@@ -1,4 +1,5 @@
 // Compares the names that people type for swimmers, teams and events.
+import text_search
 import unicode
 
 // Trims the name, and leaves one space between its words.
@@ -39,6 +40,10 @@ pub fn key(name: Str) -> Text {
 
   unicode.name_key(visible(with_plain_marks(name)))
 }
+
+// Like `key`, but accents don't count either. It mustn't decide anything on the sheet, since two
+// people can share it, and a later release of the library may ignore more.
+pub fn bare_key(name: Str) -> Text { text_search.fold(key(name)) }
 
 // True if all that shows is one or more quote marks.
 pub fn is_ditto_mark(name: Str) -> Bool {

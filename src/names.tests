@@ -55,3 +55,11 @@ test "an ASCII name has the key that it would get the long way" {
   name = " Ann{Char(u8(each(0..128)))}Lee"
   expect key(name) == key("{name}\u{200b}")
 }
+
+test "a bare key ignores accents and strokes, but no other respelling" {
+  expect bare_key("ZOË Łukasz Søren Nguyễn Ёж Αθήνα")
+    == bare_key("zoe lukasz soren nguyen еж αθηνα")
+
+  different = ["Jon", "John", "Jo n", "Jo-n", "Jo'n", "李娜", "李那", "कुमार", "कमार"]
+  expect Set.of(different.map(name => bare_key(name))).size == different.size
+}

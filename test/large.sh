@@ -75,3 +75,16 @@ cmp - reported <<END
 heats: line 600001: SWIMMER199999 is already entered in Event 1001, on line 200001, but column 5 (course) differs
 heats: no sheet was printed
 END
+
+# One name is on 200,000 teams, then on each of them again with an accent, and last on no team.
+awk 'BEGIN {
+  for (i = 0; i < 200000; i++) printf "Event 1,Zoe,team%d,NT\n", i
+  for (i = 0; i < 200000; i++) printf "Event 1,Zoë,team%d,NT\n", i
+  print "Event 1,Zoe,,NT"
+}' | seed > alike 2> reported
+test "$(grep -c ' NT$' alike)" = 400001
+
+awk 'BEGIN {
+  for (i = 2; i < 200002; i++) printf "heats: line %d: Zoë may be the swimmer on line %d\n", i + 200000, i
+  print "heats: line 400002: Zoe may be the swimmer on line 2"
+}' | cmp - reported
