@@ -1084,3 +1084,40 @@ test "each kept line that looks like an earlier one gets one warning, and no oth
     }
   })
 }
+
+test "accents, backticks and primes that are typed as apostrophes make one event and one draw"
+    with scenarios {
+  with_tool(() => {
+    input = """
+      event,name,team,time
+      Women's Free,Kim O`Neil,Eels,NT
+      Women´s Free,Bo Chen,Hawaiʻi,NT
+      Women`s Free,Cy D´Arcy,Otters,NT
+      Women′s Free,Di Park,Otters,NT
+      """
+    expect run_command("- --lanes 4 --draw 2027", input: input) == CommandResult {
+      stdout: """
+        HEAT SHEET
+        4 lanes, 3 heats circle seeded, minimum heat size 3, draw 2027
+
+        Women's Free
+        ============
+        Heat  Lane  Name        Team     Time
+           1     1  Cy D´Arcy   Otters     NT
+           1     2  Kim O`Neil  Eels       NT
+           1     3  Di Park     Otters     NT
+           1     4  Bo Chen     Hawaiʻi    NT
+
+        """,
+    }
+  })
+}
+
+test "a backtick for an apostrophe doesn't get a swimmer a second lane" with scenarios {
+  with_tool(() => {
+    expect_bad_entries(
+      ["event,name,team,time", "50 Free,Kim O'Neil,Eels,28.50", "50 Free,Kim O`Neil,Eels,28.40"],
+      ["line 3: Kim O`Neil is already entered in 50 Free, on line 2"],
+    )
+  })
+}
