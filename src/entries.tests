@@ -165,6 +165,10 @@ table Mark | text: Str {
   opening  | "‘"
   closing  | "’"
   modifier | "ʼ"
+  acute    | "\u{b4}"
+  backtick | "`"
+  okina    | "\u{2bb}"
+  prime    | "\u{2032}"
 }
 
 // Returns a file whose one entry has `cell` in this column, quoted as a spreadsheet would save it.

@@ -46,7 +46,7 @@ test "titles that differ by a space or a zero are different events, in one order
 }
 
 test "events are in the same order whichever apostrophe or dash was typed" {
-  (plain, other) = each(("'", "’"), ("-", "–"))
+  (plain, other) = each(("'", "’"), ("'", "`"), ("'", "´"), ("-", "–"))
 
   // Each pair is in order. Those that differ only by a zero are then ordered as they're spelled.
   titles = each(["a# 9", "a# 10"], ["a#z", "ab"], ["a# 01", "a# 1"], ["A# 1", "a# 01"])

@@ -82,7 +82,17 @@ table Pace | text: Str {
 }
 
 // Ways to write a name, a team or an event, none of which may change the seeding.
-type Spelling = plain | capitals | spaced | hidden_char | curly_apostrophe | en_dash
+type Spelling =
+  | plain
+  | capitals
+  | spaced
+  | hidden_char
+  | curly_apostrophe
+  | acute_accent
+  | backtick
+  | okina
+  | prime
+  | en_dash
 
 // Returns what the sheet should show for `word`, which is in small letters.
 fn Spelling.shown(self, word: Str) -> Text {
@@ -91,6 +101,10 @@ fn Spelling.shown(self, word: Str) -> Text {
     :capitals => word.upper_ascii()
     :hidden_char => "{word[..1]}\u{200b}{word[1..]}"
     :curly_apostrophe => word.replace("'", "’")
+    :acute_accent => word.replace("'", "\u{b4}")
+    :backtick => word.replace("'", "`")
+    :okina => word.replace("'", "\u{2bb}")
+    :prime => word.replace("'", "\u{2032}")
     :en_dash => word.replace("-", "–")
   }
 }

@@ -13,7 +13,8 @@ test "the amount and kind of space don't change a key" (first: Text, last: Text)
   }
 }
 
-const apostrophes: Str = "\u{2018}\u{2019}\u{2bc}"
+// Unicode makes the last two the same characters as the acute accent and the backtick.
+const apostrophes: Str = "\u{2018}\u{2019}\u{2bc}\u{b4}`\u{2bb}\u{2032}\u{1ffd}\u{1fef}"
 const dashes: Str = "\u{2010}\u{2011}\u{2012}\u{2013}\u{2014}\u{2212}"
 
 test "any apostrophe or dash, anywhere, counts as the plain one" (before: Text, after: Text) {
@@ -22,6 +23,13 @@ test "any apostrophe or dash, anywhere, counts as the plain one" (before: Text, 
       expect key("{before}{mark}{after}") == key("{before}{plain}{after}")
       expect sort_key("{before}{mark}{after}") == sort_key("{before}{plain}{after}")
     }
+  }
+}
+
+test "characters that Unicode counts as the same have the same key" {
+  for code in 0..0x10000 {
+    char = Char.of(u32(code)) else continue
+    expect key("a{char}b") == key(unicode.nfd("a{char}b"))
   }
 }
 
