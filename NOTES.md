@@ -38,8 +38,10 @@ Rules 2 to 5 hold in each event with its own settings.
 - Names, teams and events are compared without regard to case, spacing or invisible characters.
   Accents and punctuation count, and so does where one word ends and the next begins, so "50 Free"
   and "50Free" are two events. Turkish ı and İ don't match I and i.
-- In those comparisons, in the order of events and in the draw, U+2018, U+2019 and U+02BC count as the
-  plain apostrophe, and U+2010 to U+2014 and U+2212 as the plain hyphen. Names and teams print as typed.
+- In those comparisons, in the order of events and in the draw, U+2018, U+2019, U+02BC, U+00B4, U+0060,
+  U+02BB and U+2032 count as the plain apostrophe, and U+2010 to U+2014 and U+2212 as the plain hyphen.
+  U+1FFD and U+1FEF are apostrophes too, since Unicode counts them as U+00B4 and U+0060. Names and teams
+  print as typed.
   `ŉ` (U+0149) is a letter of its own, which matches neither `ʼn` nor `'n`.
 - A time that could be a slip for another is refused: `28:50`, `102.45` and `1:2.45`. So are
   thousandths, a decimal comma and a course letter, as in `28.50Y`. `0.00` is refused as too fast.

@@ -18,11 +18,14 @@ pub fn visible(text: Str) -> Text {
   tidy(kept)
 }
 
-// Phones and word processors put these in place of the plain apostrophe and hyphen.
+// Phones, word processors and keyboards put these in place of the plain apostrophe and hyphen.
+// U+1FEF and U+1FFD are Unicode's other codes for the backtick and the acute accent.
 table plain_mark(char: Char) -> Char {
-  '\u{2018}' or '\u{2019}' or '\u{2bc}' => '\''
-  '\u{2010}'..='\u{2014}' or '\u{2212}' => '-'
-  else                                  => char
+  '\u{2018}' or '\u{2019}' or '\u{2bc}'      => '\''
+  '`' or '\u{b4}' or '\u{2bb}' or '\u{2032}' => '\''
+  '\u{1fef}' or '\u{1ffd}'                   => '\''
+  '\u{2010}'..='\u{2014}' or '\u{2212}'      => '-'
+  else                                       => char
 }
 
 fn with_plain_marks(name: Str) -> Text {
@@ -35,8 +38,8 @@ fn with_plain_marks(name: Str) -> Text {
 // Names have the same key if they differ only in case, spacing, invisible characters, or how an
 // accent, an apostrophe or a dash was typed.
 pub fn key(name: Str) -> Text {
-  // Most names are ASCII, which has none of the characters that are removed or replaced here.
-  if name.is_ascii() { return unicode.name_key(tidy(name)) }
+  // Most names are ASCII, whose only character that's removed or replaced here is the backtick.
+  if name.is_ascii() and not name.has('`') { return unicode.name_key(tidy(name)) }
 
   unicode.name_key(visible(with_plain_marks(name)))
 }
