@@ -40,6 +40,16 @@ if [ -w /dev/full ]; then
 
   expect_exit 4 sh -c '"$PROGRAM" resent.csv --lanes 6 --draw 1 --keep-fastest > /dev/full'
   expect_text err 'line 3: left out Bo'
+
+  # A report that's lost stops the sheet, but any other message that's lost changes nothing.
+  for lost in '2> /dev/full' '2>&-'; do
+    expect_exit 4 sh -c '"$PROGRAM" resent.csv --lanes 6 --draw 1 --keep-fastest '"$lost"
+    test ! -s out
+
+    expect_exit 3 sh -c '"$PROGRAM" entries.csv --lanes 6 --draw 1 --keep-fastest '"$lost"
+    expect_text out 'HEAT SHEET'
+    expect_exit 1 sh -c '"$PROGRAM" resent.csv --lanes 6 --draw 1 '"$lost"
+  done
 fi
 
 expect_exit 2 "$PROGRAM" missing --lanes 6 --draw 1
