@@ -48,6 +48,12 @@ fn report_left_out(left_out: [LeftOut]) {
   claim warn.calls.size == left_out.size
   claim before warn(message) { message == describe_left_out(left_out[warn.calls.size]) }
 
+  // It only succeeds if standard error took every report.
+  claim if succeeds {
+    Stderr.write.calls.size == left_out.size
+      and every Stderr.write(_) returned outcome { outcome is :done }
+  }
+
   for gone in left_out { warn(describe_left_out(gone)) }
 }
 

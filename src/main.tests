@@ -1,5 +1,6 @@
 // These tests run the real main on a simulated machine.
 import random
+import system { FakeEnv, FakeStdin, FakeStdout }
 import server/scenarios { CommandResult, run_command, start_command, write_file }
 
 const example_entries: Str = embed "../examples/entries.csv"
@@ -1120,4 +1121,44 @@ test "a backtick for an apostrophe doesn't get a swimmer a second lane" with sce
       ["line 3: Kim O`Neil is already entered in 50 Free, on line 2"],
     )
   })
+}
+
+// Loses the write at one position, as a disk does that's full for a moment.
+shared type LossyStderr { lost_write: Int, writes: Int = 0, written: List<u8> = [] }
+
+LossyStderr is Stderr {
+  fn write(edit self, bytes: [u8]) -> Stderr.write {
+    @writes += 1
+    if @writes == @lost_write { return :failed(:full) }
+    @written.extend(bytes)
+    :done
+  }
+}
+
+const troubled_entries = """
+  event,name,time
+  50 Free,Ann,30.00
+  50 Free,Ann,29.00
+  50 Free,Ánn,31.00
+  50 Free,Ann,NT
+  """
+
+test "whichever message is lost, a sheet is printed just when every left-out line was reported" {
+  arguments: List<Text> = ["-", "--lanes", "4", "--draw", "1", "--keep-fastest"]
+  reports = """
+    heats: line 2: left out Ann, since line 3 is kept
+    heats: line 5: left out Ann, since line 3 is kept
+
+    """
+
+  // After the two reports come a look-alike and the minimum.
+  lost_write = each(1..=5)
+  with Env = FakeEnv { arguments, trusts_arguments: true },
+      Stdin = FakeStdin.new(troubled_entries),
+      Stdout, Console = FakeStdout.new(),
+      Stderr = LossyStderr { lost_write } {
+    exit_code = main()
+    expect Stderr.written.starts_with(reports) == (lost_write > 2)
+    expect (exit_code, Stdout.out.is_empty()) == if lost_write > 2 { (3, false) } else { (4, true) }
+  }
 }
