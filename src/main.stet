@@ -33,6 +33,7 @@ table Outcome | exit_code: u8 {
   bad_events  | 1
   unreadable  | 2
   small_heats | 3
+  report_lost | 4
   output_lost | 4
 }
 
@@ -43,22 +44,28 @@ fn report(problems: [Problem], place: Str) {
   warn("no sheet was printed")
 }
 
+data ReportLost {}
+
+// This can't use `warn`, which ignores a failed write. A report is the only sign that a line went.
 fn report_left_out(left_out: [LeftOut]) {
   // Each is reported once, in order, and nothing else is.
-  claim warn.calls.size == left_out.size
-  claim before warn(message) { message == describe_left_out(left_out[warn.calls.size]) }
-
-  // It only succeeds if standard error took every report.
-  claim if succeeds {
-    Stderr.write.calls.size == left_out.size
-      and every Stderr.write(_) returned outcome { outcome is :done }
+  claim if succeeds { Stderr.write.calls.size == left_out.size }
+  claim before Stderr.write(report) {
+    report == describe_left_out(left_out[Stderr.write.calls.size]).bytes
   }
 
-  for gone in left_out { warn(describe_left_out(gone)) }
+  // It succeeds just if standard error took every report.
+  claim succeeds == every Stderr.write(_) returned outcome { outcome is :done }
+
+  for gone in left_out {
+    if Stderr.write(describe_left_out(gone)) is :failed(_) { fail ReportLost {} }
+  }
 }
 
+// The name needs no escaping, since one with a control character is refused.
 fn describe_left_out(gone: LeftOut) -> Text {
-  "line {gone.entry.line}: left out {gone.entry.entrant.name}, since line {gone.kept_line} is kept"
+  (line, name) = (gone.entry.line, gone.entry.entrant.name)
+  "heats: line {line}: left out {name}, since line {gone.kept_line} is kept\n"
 }
 
 fn warn_of_look_alikes(found: [LookAlike]) {
@@ -94,8 +101,8 @@ fn run(options: Options) -> Outcome {
   claim never uses programs
   claim never uses files except [files.read]
 
-  // If either file can't be used, nothing at all is printed.
-  claim if result is :unreadable | :bad_entries | :bad_events { io.printed() == [] }
+  // If either file can't be used, or a left-out line can't be reported, nothing at all is printed.
+  claim if result is :unreadable | :bad_entries | :bad_events | :report_lost { io.printed() == [] }
 
   spec chosen = Rules {
     lanes: options.lanes,
@@ -143,10 +150,11 @@ fn run(options: Options) -> Outcome {
     report_left_out returned _ and last read_meet returned read and found == read.look_alikes
   }
 
-  // There's only no sheet if a file can't be read, a file is refused or printing fails.
+  // There's only no sheet if a file can't be read, a file is refused or writing fails.
   claim (result is :unreadable) == (io.reader_or_stdin failed _ or io.Reader.read_all failed _)
   claim (result is :bad_events) == schedule.read failed _
   claim (result is :bad_entries) == (meet.read failed _ or meet.read_listed failed _)
+  claim (result is :report_lost) == report_left_out failed _
   claim (result is :output_lost) == io.with_stdout failed _
 
   (entries_file, events_file) = {
@@ -171,7 +179,11 @@ fn run(options: Options) -> Outcome {
   }
 
   // These come first, since a reader that stops early, as `head` does, ends the program.
-  report_left_out(accepted.left_out)
+  report_left_out(accepted.left_out) catch _ {
+    warn("a left-out line couldn't be reported, so no sheet was printed")
+    return :report_lost
+  }
+
   warn_of_look_alikes(accepted.look_alikes)
 
   seeded = meet.seed(accepted.events, options.draw)
