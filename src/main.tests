@@ -1162,3 +1162,23 @@ test "whichever message is lost, a sheet is printed just when every left-out lin
     expect (exit_code, Stdout.out.is_empty()) == if lost_write > 2 { (3, false) } else { (4, true) }
   }
 }
+
+test "the help says what each option takes" with scenarios {
+  with_tool(() => {
+    expect run_command(each("--help", "-h")) == CommandResult {
+      stdout: """
+        usage: heats [options] FILE
+        Prints a swim meet's heat sheet. FILE is CSV, with the columns event, name, time and, if you
+        like, team. Write a time as 28.50, 1:02.45 or NT.
+          --lanes N       how many lanes the pool has (required)
+          --draw N        a whole number, from which ties are drawn (required)
+          --events FILE   CSV with each event's own settings (- for standard input)
+          --circle N      how many of each event's last heats are circle seeded (3 by default)
+          --min-heat N    the fewest swimmers that a heat should have (3 by default)
+          --keep-fastest  keep a swimmer's fastest entry in an event, and report the others
+          -h, --help
+
+        """,
+    }
+  })
+}
