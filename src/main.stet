@@ -15,7 +15,7 @@ import ./sheet
 data Options {
   file: cli.FileOrDash,
   lanes: LaneCount,         // how many lanes the pool has
-  draw: Int,                // any number, from which ties are drawn
+  draw: Int,                // a whole number, from which ties are drawn
   events: cli.FileOrDash?,  // CSV with each event's own settings
   circle: HeatCount = 3,    // how many of each event's last heats are circle seeded
   min_heat: HeatSize = 3,   // the fewest swimmers that a heat should have
@@ -199,7 +199,19 @@ fn run(options: Options) -> Outcome {
   if small.is_empty() { :printed } else { :small_heats }
 }
 
+// The library says that any FileOrDash may be standard output, but ours are only read.
+fn print_help(lines: [LogLine]) {
+  for line in lines {
+    Console.print(line.replace("standard input or output", "standard input"))
+  }
+}
+
 fn main() -> u8 {
-  options = cli.read<Options>("heats") catch e { return cli.report(e) }
+  options = cli.read<Options>("heats", prints_help: false) catch e {
+    if e.reason is not :help { return cli.report(e) }
+    print_help(e.help)
+    return 0
+  }
+
   run(options).exit_code
 }
