@@ -26,7 +26,9 @@ pub spec fn has_no_repeats(all: [Entry]) -> Bool {
 }
 
 // True if these have the same cell, under some spelling, in every detail column.
-pub spec fn agree(a: Entry, b: Entry) -> Bool { detail_keys(a) == detail_keys(b) }
+pub spec fn agree(a: Entry, b: Entry) -> Bool {
+  a.details.map(cell => names.key(cell)) == b.details.map(cell => names.key(cell))
+}
 
 // True if nothing but the time, the notes and spelling tells a swimmer's lines in an event apart.
 pub spec fn all_repeats_agree(all: [Entry]) -> Bool {
