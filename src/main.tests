@@ -8,8 +8,35 @@ const example_sheet: Str = embed "../examples/sheet.txt"
 const example_events: Str = embed "../examples/events.csv"
 const example_meet: Str = embed "../examples/meet.txt"
 
+// Runs `scene` on a simulated machine, where entries.csv has the example's entries.
 fn with_tool(scene: fn()) {
   scenarios.run(main, autostart: false, files: [("entries.csv", example_entries)], scene)
+}
+
+// Runs the command on these rows in four lanes, where any heat is large enough.
+fn run_rows(rows: [Str], options: Str = "") -> CommandResult {
+  run_command("- --lanes 4 --draw 1 --min-heat 1 {options}", input: "{rows.join("\n")}\n")
+}
+
+// Runs the command on these two files, in four lanes.
+fn run_meet(entries: Str, events: Str, draw: Int = 1) -> CommandResult {
+  write_file("entries.csv", entries)
+  write_file("events.csv", events)
+  run_command("entries.csv --events events.csv --lanes 4 --draw {draw}")
+}
+
+// What the command gives when it refuses a file for these problems.
+fn refused(problems: [Str]) -> CommandResult {
+  listed = problems.map(problem => "heats: {problem}\n").join("")
+  CommandResult { exit_code: 1, stderr: "{listed}heats: no sheet was printed\n" }
+}
+
+// Expects these rows to be refused with these problems, and no sheet.
+fn expect_bad_entries(rows: [Str], problems: [Str]) { expect run_rows(rows) == refused(problems) }
+
+// Expects the command to stop with this message before it checks any file.
+fn expect_refusal(arguments: Str, message: Str) {
+  expect run_command(arguments) == CommandResult { exit_code: 2, stderr: "heats: {message}\n" }
 }
 
 test "the example gives its sheet, from a file or standard input" with scenarios {
@@ -89,17 +116,6 @@ test "a scratch that changes how the event is spelled redraws nobody" with scena
       expect printed.words().filter(word => word is "Bo" | "Cy" | "Di") == ["Bo", "Di", "Cy"]
     }
   })
-}
-
-fn refused(problems: [Str]) -> CommandResult {
-  listed = problems.map(problem => "heats: {problem}\n").join("")
-  CommandResult { exit_code: 1, stderr: "{listed}heats: no sheet was printed\n" }
-}
-
-// Expects these rows to be refused with these problems, and no sheet.
-fn expect_bad_entries(rows: [Str], problems: [Str]) {
-  expect run_command("- --lanes 4 --draw 1 --min-heat 1", input: "{rows.join("\n")}\n")
-    == refused(problems)
 }
 
 test "a cell with a line break is refused, at the line where its row begins" with scenarios {
@@ -230,10 +246,6 @@ test "a pasted time is read, as are 8.00, a nickname and ditto marks in notes" w
   })
 }
 
-fn expect_refusal(arguments: Str, message: Str) {
-  expect run_command(arguments) == CommandResult { exit_code: 2, stderr: "heats: {message}\n" }
-}
-
 test "wrong options and a missing file are refused" with scenarios {
   with_tool(() => {
     expect_refusal("x --lanes 8 --draw 1", "\"x\": no such file or folder")
@@ -257,13 +269,6 @@ test "a reader that goes away ends the tool with 141" with scenarios {
     process.close_output()
     expect process.wait_for_exit(1m) == 141
   })
-}
-
-// Runs the command on these two files, in four lanes.
-fn run_meet(entries: Str, events: Str, draw: Int = 1) -> CommandResult {
-  write_file("entries.csv", entries)
-  write_file("events.csv", events)
-  run_command("entries.csv --events events.csv --lanes 4 --draw {draw}")
 }
 
 test "each listed event is seeded by its own settings, in the file's order" with scenarios {
@@ -828,11 +833,6 @@ test "--min-heat above --lanes is wrong even if every event has more lanes" with
       "the minimum heat size is impossible: set --min-heat to --lanes or less (see --help)",
     )
   })
-}
-
-// Runs the command on these rows in four lanes, where any heat is large enough.
-fn run_rows(rows: [Str], options: Str = "") -> CommandResult {
-  run_command("- --lanes 4 --draw 1 --min-heat 1 {options}", input: "{rows.join("\n")}\n")
 }
 
 test "--keep-fastest refuses namesakes whom an ignored column tells apart" with scenarios {
