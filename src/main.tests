@@ -1,5 +1,4 @@
 // These tests run the real main on a simulated machine.
-import random
 import system { FakeEnv, FakeStdin, FakeStdout }
 import server/scenarios { CommandResult, run_command, start_command, write_file }
 
@@ -9,12 +8,12 @@ const example_events: Str = embed "../examples/events.csv"
 const example_meet: Str = embed "../examples/meet.txt"
 
 // Runs `scene` on a simulated machine, where entries.csv has the example's entries.
-fn with_tool(scene: fn()) {
+pub fn with_tool(scene: fn()) {
   scenarios.run(main, autostart: false, files: [("entries.csv", example_entries)], scene)
 }
 
 // Runs the command on these rows in four lanes, where any heat is large enough.
-fn run_rows(rows: [Str], options: Str = "") -> CommandResult {
+pub fn run_rows(rows: [Str], options: Str = "") -> CommandResult {
   run_command("- --lanes 4 --draw 1 --min-heat 1 {options}", input: "{rows.join("\n")}\n")
 }
 
@@ -994,95 +993,6 @@ test "there's no warning of a look-alike if the file is refused" with scenarios 
       ["event,name,time", "50 Free,Zoë,NT", "50 Free,Zoe,NT", "50 Free,,NT"],
       ["line 4: the name is blank"],
     )
-  })
-}
-
-// A name or a team as it's typed, as it's compared, and without its accents.
-data Word { typed: Text, key: Text, bare: Text }
-
-fn word(typed: Str, key: Str, bare: Str) -> Word { Word { typed, key, bare } }
-
-const drawn_names: List<Word> = [
-  word("Zoe Sorensen", "zoe sorensen", "zoe sorensen"),
-  word("Zoë Sorensen", "zoë sorensen", "zoe sorensen"),
-  word("ZOE\u{308} SORENSEN", "zoë sorensen", "zoe sorensen"),
-  word("Zo\u{200b}é Sørensen", "zoé sørensen", "zoe sorensen"),
-  word("Zoey Sorensen", "zoey sorensen", "zoey sorensen"),
-  word("Nguyễn O’Neil", "nguyễn o'neil", "nguyen o'neil"),
-  word("nguyen o'neil", "nguyen o'neil", "nguyen o'neil"),
-]
-
-const drawn_teams: List<Word> = [
-  word("", "", ""),
-  word("\u{200b}", "", ""),
-  word("Malmo", "malmo", "malmo"),
-  word("MALMÖ", "malmö", "malmo"),
-  word("Otters", "otters", "otters"),
-]
-
-// Accents count in an event's title, so these are two events.
-const drawn_events: List<Text> = ["Elite", "Élite"]
-
-data DrawnLine { number: Int, event: Text, name: Word, team: Word, seconds: Int }
-
-fn DrawnLine.row(self) -> Text { "{@event},{@name.typed},{@team.typed},{@seconds}.00" }
-
-// No two have the same time.
-fn random_lines(edit rng: random.Rng) -> List<DrawnLine> {
-  var times = List.filled_by(1 + rng.below(14), at => 30 + at)
-  rng.shuffle(edit times)
-  List.filled_by(times.size, at => DrawnLine {
-    number: at + 2,
-    event: drawn_events[rng.below(drawn_events.size)],
-    name: drawn_names[rng.below(drawn_names.size)],
-    team: drawn_teams[rng.below(drawn_teams.size)],
-    seconds: times[at],
-  })
-}
-
-// What standard error should have, found by comparing every line with every other.
-fn model_messages(lines: [DrawnLine]) -> Text {
-  var messages = "", kept = List<DrawnLine>(), warnings = ""
-  for line in lines {
-    own = lines.filter(other => {
-      (other.event, other.name.key, other.team.key) == (line.event, line.name.key, line.team.key)
-    })
-
-    best = own.sorted_by(other => other.seconds)[0].number
-    if best != line.number {
-      messages += "heats: line {line.number}: left out {line.name.typed}, since line {best} is kept\n"
-      continue
-    }
-
-    alike = kept
-      .filter(other => other.event == line.event and other.name.bare == line.name.bare)
-      .filter(
-        other => other.team.bare == line.team.bare or other.team.key == "" or line.team.key == ""
-      )
-    if alike.first() is some(earliest) {
-      warnings += "heats: line {line.number}: {line.name.typed} may be the swimmer on line {earliest.number}\n"
-    }
-
-    kept.push(line)
-  }
-
-  messages + warnings
-}
-
-test "each kept line that looks like an earlier one gets one warning, and no other does"
-    with scenarios {
-  with_tool(() => {
-    var rng = random.new(2027)
-    write_file("events.csv", "event,limit\nElite,2\nÉlite,\n")
-    for _ in 0..100 {
-      lines = random_lines(edit rng)
-      rows = ["event,name,team,time"] + lines.map(line => line.row())
-      expected = model_messages(lines)
-      events = ["", "--events events.csv"][rng.below(2)]
-      ran = run_rows(rows, "--keep-fastest {events}")
-      expect (ran.exit_code, ran.stderr) == (0, expected)
-      if not expected.contains("left out") { expect run_rows(rows, events) == ran }
-    }
   })
 }
 

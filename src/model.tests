@@ -3,7 +3,9 @@
 import codec
 import random
 import sha256
+import server/scenarios { write_file }
 import ./heats { Rules }
+import ./main { run_rows, with_tool }
 import ./meet
 import ./rows { Problem }
 import ./schedule
@@ -481,4 +483,93 @@ test "a line is left out just when it agrees in every column but the time and th
     expect meet.read(file, usual, keeps_fastest: true) fails bad
     expect meet.read_listed(file, listed, keeps_fastest: true) fails bad
   }
+}
+
+// A name or a team as it's typed, as it's compared, and without its accents.
+data Word { typed: Text, key: Text, bare: Text }
+
+fn word(typed: Str, key: Str, bare: Str) -> Word { Word { typed, key, bare } }
+
+const drawn_names: List<Word> = [
+  word("Zoe Sorensen", "zoe sorensen", "zoe sorensen"),
+  word("Zoë Sorensen", "zoë sorensen", "zoe sorensen"),
+  word("ZOE\u{308} SORENSEN", "zoë sorensen", "zoe sorensen"),
+  word("Zo\u{200b}é Sørensen", "zoé sørensen", "zoe sorensen"),
+  word("Zoey Sorensen", "zoey sorensen", "zoey sorensen"),
+  word("Nguyễn O’Neil", "nguyễn o'neil", "nguyen o'neil"),
+  word("nguyen o'neil", "nguyen o'neil", "nguyen o'neil"),
+]
+
+const drawn_teams: List<Word> = [
+  word("", "", ""),
+  word("\u{200b}", "", ""),
+  word("Malmo", "malmo", "malmo"),
+  word("MALMÖ", "malmö", "malmo"),
+  word("Otters", "otters", "otters"),
+]
+
+// Accents count in an event's title, so these are two events.
+const drawn_events: List<Text> = ["Elite", "Élite"]
+
+data DrawnLine { number: Int, event: Text, name: Word, team: Word, seconds: Int }
+
+fn DrawnLine.row(self) -> Text { "{@event},{@name.typed},{@team.typed},{@seconds}.00" }
+
+// No two have the same time.
+fn random_lines(edit rng: random.Rng) -> List<DrawnLine> {
+  var times = List.filled_by(1 + rng.below(14), at => 30 + at)
+  rng.shuffle(edit times)
+  List.filled_by(times.size, at => DrawnLine {
+    number: at + 2,
+    event: drawn_events[rng.below(drawn_events.size)],
+    name: drawn_names[rng.below(drawn_names.size)],
+    team: drawn_teams[rng.below(drawn_teams.size)],
+    seconds: times[at],
+  })
+}
+
+// What standard error should have, found by comparing every line with every other.
+fn model_messages(lines: [DrawnLine]) -> Text {
+  var messages = "", kept = List<DrawnLine>(), warnings = ""
+  for line in lines {
+    own = lines.filter(other => {
+      (other.event, other.name.key, other.team.key) == (line.event, line.name.key, line.team.key)
+    })
+
+    best = own.sorted_by(other => other.seconds)[0].number
+    if best != line.number {
+      messages += "heats: line {line.number}: left out {line.name.typed}, since line {best} is kept\n"
+      continue
+    }
+
+    alike = kept
+      .filter(other => other.event == line.event and other.name.bare == line.name.bare)
+      .filter(
+        other => other.team.bare == line.team.bare or other.team.key == "" or line.team.key == ""
+      )
+    if alike.first() is some(earliest) {
+      warnings += "heats: line {line.number}: {line.name.typed} may be the swimmer on line {earliest.number}\n"
+    }
+
+    kept.push(line)
+  }
+
+  messages + warnings
+}
+
+test "each kept line that looks like an earlier one gets one warning, and no other does"
+    with scenarios {
+  with_tool(() => {
+    var rng = random.new(2027)
+    write_file("events.csv", "event,limit\nElite,2\nÉlite,\n")
+    for _ in 0..100 {
+      lines = random_lines(edit rng)
+      rows = ["event,name,team,time"] + lines.map(line => line.row())
+      expected = model_messages(lines)
+      events = ["", "--events events.csv"][rng.below(2)]
+      ran = run_rows(rows, "--keep-fastest {events}")
+      expect (ran.exit_code, ran.stderr) == (0, expected)
+      if not expected.contains("left out") { expect run_rows(rows, events) == ran }
+    }
+  })
 }
