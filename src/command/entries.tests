@@ -1,6 +1,6 @@
 // Which entries are read, and which are refused.
 import server/scenarios { CommandResult, run_command }
-import ../main { expect_bad_entries, with_tool }
+import ../main { expect_bad_entries, refused, with_tool }
 
 test "bad entries are all listed, and there's no sheet" with scenarios {
   with_tool(() => {
@@ -14,6 +14,24 @@ test "bad entries are all listed, and there's no sheet" with scenarios {
 
         """,
     }
+  })
+}
+
+test "the problems above a quote that isn't closed are listed too" with scenarios {
+  with_tool(() => {
+    input = """
+      event,name,time
+      50 Free,Ann,28:50
+      50 Free,Bo,30.00
+      50 Free,Bo,31.00
+      50 Free,"Cy,32.00
+      """
+    ran = run_command("- --lanes 4 --draw 1", input: input)
+    expect ran == refused([
+      "line 2: \"28:50\" isn't a time; write 28.50, 1:02.45 or NT",
+      "line 4: Bo is already entered in 50 Free, on line 3",
+      "line 5: a quote isn't closed",
+    ])
   })
 }
 
@@ -77,5 +95,89 @@ test "a pasted time is read, as are 8.00, a nickname and ditto marks in notes" w
 
           """,
       }
+  })
+}
+
+test "a spreadsheet's export is seeded, with event 9 before event 10" with scenarios {
+  with_tool(() => {
+    rows = """
+      Time;Age;NAME;Event
+      ;;;
+      30;12;Ada;10 Fly
+      30.5;12;Bea;10 Fly
+      31;12;Cora;10 Fly
+      28;12;Ada;9 Free
+      28.5;12;Bea;9 Free
+      29;12;Cora;9 Free
+      29.5;12;Dina;9 Free
+      30;12;Elsa;9 Free
+      30.5;12;Fay;9 Free
+      31;12;Gita;9 Free
+
+      """
+    input = "\u{feff}" + rows.replace("\n", "\r\n")
+    ran = run_command("- --lanes 5 --draw 1 --circle 0", input: input)
+    expect ran == CommandResult {
+      stdout: """
+        HEAT SHEET
+        5 lanes, 0 heats circle seeded, minimum heat size 3, draw 1
+
+        9 Free
+        ======
+        Heat  Lane  Name  Team   Time
+           1     2  Gita        31.00
+           1     3  Elsa        30.00
+           1     4  Fay         30.50
+
+           2     2  Cora        29.00
+           2     3  Ada         28.00
+           2     4  Bea         28.50
+           2     5  Dina        29.50
+
+        10 Fly
+        ======
+        Heat  Lane  Name  Team   Time
+           1     2  Cora        31.00
+           1     3  Ada         30.00
+           1     4  Bea         30.50
+
+        """,
+    }
+  })
+}
+
+test "# starts no comment, so its line is seeded" with scenarios {
+  with_tool(() => {
+    input = """
+      event,name,team,time
+      50 Free,Ann,Eels,30.00
+      #50 Free,Cy,Eels,29.00
+      50 Free,Bo,Eels,31.00
+      """
+    ran = run_command("- --lanes 4 --draw 1 --min-heat 2", input: input)
+    expect ran == CommandResult {
+      exit_code: 3,
+      stdout: """
+        HEAT SHEET
+        4 lanes, 3 heats circle seeded, minimum heat size 2, draw 1
+
+        50 Free
+        =======
+        Heat  Lane  Name  Team   Time
+           1     2  Ann   Eels  30.00
+           1     3  Bo    Eels  31.00
+
+        #50 Free
+        ========
+        Note: a minimum heat size of 2 is impossible with 1 entrant in 1 heat.
+        Heat  Lane  Name  Team   Time
+           1     2  Cy    Eels  29.00
+
+        """,
+      stderr: """
+        heats: #50 Free: a minimum heat size of 2 is impossible with 1 entrant in 1 heat
+
+        """,
+    }
   })
 }

@@ -313,6 +313,13 @@ test "a bad events file is reported, and the entries aren't checked" with scenar
   })
 }
 
+test "an events file with only a header is refused at that line" with scenarios {
+  with_tool(() => {
+    expect run_meet("event,name,time\n50 Free,Ann,soon\n", "\nevent,lanes\n,\n")
+      == refused(["events line 2: there are no events after the header"])
+  })
+}
+
 test "all of an events file's problems are listed" with scenarios {
   with_tool(() => {
     entries = three_entries.replace("50 Free", "11-12 Free")

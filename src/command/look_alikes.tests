@@ -31,6 +31,44 @@ test "a swimmer who may have both of a limit's lanes keeps them, with a warning"
   })
 }
 
+test "alternates can look alike, and a stroke counts as an accent" with scenarios {
+  with_tool(() => {
+    write_file("events.csv", "event,limit\n50 Free,1\n")
+    input = """
+      event,name,team,time
+      50 Free,ann lee,Eels,30.00
+      50 Free,Ann Lee,Eels,30.00
+      50 Free,Søren,Otters,31.00
+      50 Free,Soren,Otters,32.00
+      """
+    ran = run_command(
+      "- --events events.csv --lanes 4 --draw 1 --min-heat 1 --keep-fastest",
+      input: input,
+    )
+    expect ran == CommandResult {
+      stdout: """
+        HEAT SHEET
+        4 lanes, 3 heats circle seeded, minimum heat size 1, draw 1
+
+        50 Free
+        =======
+        4 lanes, 3 heats circle seeded, minimum heat size 1, limit 1
+         Heat  Lane  Name     Team     Time
+            1     2  Ann Lee  Eels    30.00
+
+        Alt 1        Søren    Otters  31.00
+        Alt 2        Soren    Otters  32.00
+
+        """,
+      stderr: """
+        heats: line 2: left out ann lee, since line 3 is kept
+        heats: line 5: Soren may be the swimmer on line 4
+
+        """,
+    }
+  })
+}
+
 test "a blank team looks like any other, and a warning names the earliest line" with scenarios {
   with_tool(() => {
     rows = [

@@ -70,3 +70,13 @@ test "an unreadable file or a wrong option is refused before either file is chec
     )
   })
 }
+
+test "missing entries are reported, and not the events file's unknown column" with scenarios {
+  with_tool(() => {
+    write_file("events.csv", "event,circel\n50 Free,1\n")
+    expect_refusal(
+      "missing.csv --events events.csv --lanes 4 --draw 1",
+      "\"missing.csv\": no such file or folder",
+    )
+  })
+}

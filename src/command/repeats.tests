@@ -232,6 +232,28 @@ test "a blank differs from the swimmer's first line, which needn't be the fastes
   })
 }
 
+test "a disagreement is listed among the other problems, and a bad line isn't the first"
+    with scenarios {
+  with_tool(() => {
+    write_file("events.csv", "event\n50 Free\n")
+    input = """
+      event,name,time,
+      50 Free,Ann,soon,x
+      50 Free,Ann,30.00,y
+      50 Fere,Bo,31.00,y
+      50 Free,Ann,29.00,x
+      50 Free,,NT,y
+      """
+    ran = run_command("- --events events.csv --lanes 4 --draw 1 --keep-fastest", input: input)
+    expect ran == refused([
+      "line 2: \"soon\" isn't a time; write 28.50, 1:02.45 or NT",
+      "line 4: \"50 Fere\" isn't in the events file",
+      "line 5: Ann is already entered in 50 Free, on line 3, but column 4 differs",
+      "line 6: the name is blank",
+    ])
+  })
+}
+
 test "a swimmer's lines may differ in notes, in spelling and between events" with scenarios {
   with_tool(() => {
     rows = [
