@@ -87,14 +87,14 @@ fn read_file(path: Path?) -> List<u8> { io.reader_or_stdin(path).read_all() }
 fn read_meet(entries_file: [u8], events_file: [u8]?, rules: Rules, keeps_fastest: Bool) -> Meet {
   claim if succeeds {
     if events_file is some(listed) {
-      result == meet.read_listed(entries_file, schedule.read(listed, rules), keeps_fastest)
+      result == meet.read(entries_file, :listed(schedule.read(listed, rules)), keeps_fastest)
     } else {
-      result == meet.read(entries_file, rules, keeps_fastest)
+      result == meet.read(entries_file, :as_entered(rules), keeps_fastest)
     }
   }
 
-  file = events_file else return meet.read(entries_file, rules, keeps_fastest)
-  meet.read_listed(entries_file, schedule.read(file, rules), keeps_fastest)
+  file = events_file else return meet.read(entries_file, :as_entered(rules), keeps_fastest)
+  meet.read(entries_file, :listed(schedule.read(file, rules)), keeps_fastest)
 }
 
 fn run(options: Options) -> Outcome {
@@ -153,7 +153,7 @@ fn run(options: Options) -> Outcome {
   // There's only no sheet if a file can't be read, a file is refused or writing fails.
   claim (result is :unreadable) == (io.reader_or_stdin failed _ or io.Reader.read_all failed _)
   claim (result is :bad_events) == schedule.read failed _
-  claim (result is :bad_entries) == (meet.read failed _ or meet.read_listed failed _)
+  claim (result is :bad_entries) == meet.read failed _
   claim (result is :report_lost) == report_left_out failed _
   claim (result is :output_lost) == io.with_stdout failed _
 

@@ -11,6 +11,11 @@ import ./rows { Problem }
 import ./schedule { Listing }
 import ./seeding { Event, SeededEvent }
 
+// Which events a meet has.
+pub type Plan =
+  | as_entered(Rules)      // those that the entries name, in title order, all with these rules
+  | listed(List<Listing>)  // those in the events file, in its order, even if nobody entered
+
 // The events have just the entries that were kept. The other lists are in line order.
 pub data Meet { events: List<Event>, left_out: List<LeftOut>, look_alikes: List<LookAlike> }
 
@@ -57,48 +62,6 @@ pub spec fn have_fastest_times(entrants: [Entrant], entered: [Entrant]) -> Bool 
     }
 }
 
-// Returns the events in the order of their titles, all with the same rules. One bad entry fails the
-// whole file, since a sheet without it would leave a swimmer out.
-pub fn read(file: [u8], rules: Rules, keeps_fastest: Bool = false) -> Meet {
-  spec given = entries.read(file)
-  spec chosen = repeats.sift(given.entries, given.detail_columns, keeps_fastest)
-  claim succeeds == (given.problems.is_empty() and are_allowed(given.entries, keeps_fastest))
-  claim if succeeds {
-    are_events_of(result.events, chosen.kept)
-      and result.left_out == chosen.left_out
-      and result.look_alikes == look_alikes.find(chosen.kept)
-  }
-
-  claim if succeeds {
-    every event in result.events {
-      event.rules == rules and are_different_swimmers(event.entrants)
-    }
-  }
-
-  // Nobody is seeded by a slower time than their best.
-  claim if succeeds and keeps_fastest {
-    every event in result.events {
-      have_fastest_times(event.entrants, entered_in(names.key(event.title), given.entries))
-    }
-  }
-
-  contents = entries.read(file)
-  sifted = repeats.sift(contents.entries, contents.detail_columns, keeps_fastest)
-  refuse_problems(contents.problems + sifted.problems)
-
-  events = group_into_events(sifted.kept, rules)
-  proof nobody_is_in_an_event_twice(events, chosen.kept)
-  prove every event in events {
-    if keeps_fastest {
-      have_fastest_times(event.entrants, entered_in(names.key(event.title), given.entries))
-    }
-  } by {
-    fastest_are_kept(names.key(event.title), chosen.kept, given.entries)
-  }
-
-  Meet { events, left_out: sifted.left_out, look_alikes: look_alikes.find(sifted.kept) }
-}
-
 // True if each entry is for an event that's listed, under some spelling.
 pub spec fn are_all_listed(all: [Entry], listed: [Listing]) -> Bool {
   every entry in all {
@@ -115,18 +78,25 @@ pub spec fn are_listed_events(events: [Event], listed: [Listing], all: [Entry]) 
   }
 }
 
-// Like `read`, but returns the listed events, even those that nobody entered. An entry for any
-// other event is a bad one, even if it would be left out.
-pub fn read_listed(file: [u8], listed: [Listing], keeps_fastest: Bool = false) -> Meet {
+// True if these are the events that the plan calls for, with these entries in them.
+pub spec fn follow_plan(events: [Event], plan: Plan, all: [Entry]) -> Bool {
+  match plan {
+    :as_entered(rules) => are_events_of(events, all) and events.all(event => event.rules == rules)
+    :listed(listed) => are_all_listed(all, listed) and are_listed_events(events, listed, all)
+  }
+}
+
+// One bad entry fails the whole file, since a sheet without it would leave a swimmer out. An entry
+// for an event that the plan doesn't allow is a bad one, even if it would be left out.
+pub fn read(file: [u8], plan: Plan, keeps_fastest: Bool = false) -> Meet {
   spec given = entries.read(file)
   spec chosen = repeats.sift(given.entries, given.detail_columns, keeps_fastest)
   claim succeeds
     == (given.problems.is_empty()
       and are_allowed(given.entries, keeps_fastest)
-      and are_all_listed(given.entries, listed))
+      and if plan is :listed(listed) { are_all_listed(given.entries, listed) })
   claim if succeeds {
-    are_all_listed(chosen.kept, listed)
-      and are_listed_events(result.events, listed, chosen.kept)
+    follow_plan(result.events, plan, chosen.kept)
       and result.left_out == chosen.left_out
       and result.look_alikes == look_alikes.find(chosen.kept)
   }
@@ -143,11 +113,15 @@ pub fn read_listed(file: [u8], listed: [Listing], keeps_fastest: Bool = false) -
   }
 
   contents = entries.read(file)
-  unlisted = find_unlisted(contents.entries, listed)
+  unlisted = if plan is :listed(listed) { find_unlisted(contents.entries, listed) } else { [] }
   sifted = repeats.sift(contents.entries, contents.detail_columns, keeps_fastest)
   refuse_problems(contents.problems + unlisted + sifted.problems)
 
-  events = fill_listed_events(sifted.kept, listed)
+  events = match plan {
+    :as_entered(rules) => group_into_events(sifted.kept, rules)
+    :listed(listed) => fill_listed_events(sifted.kept, listed)
+  }
+
   prove every event in events { are_different_swimmers(event.entrants) } by {
     nobody_enters_twice(names.key(event.title), chosen.kept)
   }
@@ -282,8 +256,8 @@ pub proof fn entry_order_is_ignored(
   spec in_a = entries.read(a).entries
   spec in_b = entries.read(b).entries
   claim if are_reordered(in_a, in_b)
-      and read(a, rules, keeps_fastest) returns first
-      and read(b, rules, keeps_fastest) returns second
+      and read(a, :as_entered(rules), keeps_fastest) returns first
+      and read(b, :as_entered(rules), keeps_fastest) returns second
       and can_sift(entries.read(a), keeps_fastest)
       and can_sift(entries.read(b), keeps_fastest) {
     if seed(first.events, draw) returns _ and seed(second.events, draw) returns _ {
@@ -292,8 +266,8 @@ pub proof fn entry_order_is_ignored(
   }
 
   if are_reordered(in_a, in_b)
-      and read(a, rules, keeps_fastest) returns first
-      and read(b, rules, keeps_fastest) returns second
+      and read(a, :as_entered(rules), keeps_fastest) returns first
+      and read(b, :as_entered(rules), keeps_fastest) returns second
       and can_sift(entries.read(a), keeps_fastest)
       and can_sift(entries.read(b), keeps_fastest) {
     if seed(first.events, draw) returns _ and seed(second.events, draw) returns _ {
@@ -322,8 +296,8 @@ pub proof fn other_events_are_ignored(
   spec key = names.key(a_listed[a_at].title)
   spec (all_a, all_b) = (entries.read(a).entries, entries.read(b).entries)
   spec (in_a, in_b) = (entered_in(key, all_a), entered_in(key, all_b))
-  claim if read_listed(a, a_listed, keeps_fastest) returns first
-      and read_listed(b, b_listed, keeps_fastest) returns second
+  claim if read(a, :listed(a_listed), keeps_fastest) returns first
+      and read(b, :listed(b_listed), keeps_fastest) returns second
       and can_sift(entries.read(a), keeps_fastest)
       and can_sift(entries.read(b), keeps_fastest) {
     if is_permutation(in_a, in_b)
@@ -333,8 +307,8 @@ pub proof fn other_events_are_ignored(
     }
   }
 
-  if read_listed(a, a_listed, keeps_fastest) returns first
-      and read_listed(b, b_listed, keeps_fastest) returns second
+  if read(a, :listed(a_listed), keeps_fastest) returns first
+      and read(b, :listed(b_listed), keeps_fastest) returns second
       and can_sift(entries.read(a), keeps_fastest)
       and can_sift(entries.read(b), keeps_fastest) {
     if is_permutation(in_a, in_b) {

@@ -3,7 +3,7 @@ const usual = Rules { lanes: 8, circle_heats: 3, min_heat: 3 }
 fn file_of(rows: [Str]) -> Text { "event,name,team,time\n{rows.join("\n")}" }
 
 fn describe(rows: [Str]) -> List<Text> {
-  read(file_of(rows), usual).events.map(event => {
+  read(file_of(rows), :as_entered(usual)).events.map(event => {
     "{event.title}: {event.entrants.map(entrant => entrant.name).join(" ")}"
   })
 }
@@ -24,7 +24,7 @@ test "namesakes on different teams are different swimmers" {
 
 test "a swimmer who is entered twice is reported along with the other problems" {
   file = file_of(["50 Free,Ann Lee,A,NT", "50 free,ANN  LEE,a,28.50", "50 Free,,A,NT"])
-  expect read(file, usual) fails BadEntries {
+  expect read(file, :as_entered(usual)) fails BadEntries {
     problems: [
       Problem { line: 3, message: "ANN LEE is already entered in 50 free, on line 2" },
       Problem { line: 4, message: "the name is blank" },
@@ -36,7 +36,7 @@ test "invisible characters don't make another event, or hide a repeated entry" {
   expect describe(["50 Free,Ann,A,NT", "50 Fr\u{ad}ee,Bo,A,NT"]) == ["50 Free: Ann Bo"]
 
   repeat = each("50 \u{200b}Free,Ann,A,NT", "50 Free,A\u{200b}nn,A,NT", "50 Free,Ann,A\u{2060},NT")
-  expect read(file_of(["50 Free,Ann,A,NT", repeat]), usual) fails BadEntries { .. }
+  expect read(file_of(["50 Free,Ann,A,NT", repeat]), :as_entered(usual)) fails BadEntries { .. }
 }
 
 test "titles that differ by a space or a zero are different events, in one order" {
@@ -63,7 +63,7 @@ const listed: List<Listing> = [
 
 test "listed events keep their order, spelling and rules, even if nobody entered" {
   rows = ["1 FLY,Ann,A,NT", "WOMEN’S 50 Free,Bo,A,NT", "1 Fly,Cy,A,NT"]
-  events = read_listed(file_of(rows), listed).events
+  events = read(file_of(rows), :listed(listed)).events
   expect events.map(event => Listing { title: event.title, rules: event.rules }) == listed
   expect events.map(event => event.entrants.map(entrant => entrant.name).join(" "))
     == ["Bo", "", "Ann Cy"]
@@ -71,7 +71,7 @@ test "listed events keep their order, spelling and rules, even if nobody entered
 
 test "each entry for an unlisted event is reported along with the other problems" {
   rows = ["1 Fyl,Ann,A,NT", "1 Fly,Bo,A,NT", "1 Fly,,A,NT", "1 Fly,Bo,A,NT", "1 fyl,Cy,A,NT"]
-  expect read_listed(file_of(rows), listed) fails BadEntries {
+  expect read(file_of(rows), :listed(listed)) fails BadEntries {
     problems: [
       Problem { line: 2, message: "\"1 Fyl\" isn't in the events file" },
       Problem { line: 4, message: "the name is blank" },
@@ -82,21 +82,25 @@ test "each entry for an unlisted event is reported along with the other problems
 }
 
 test "a file with no entries is refused, though events are listed" {
-  expect read_listed(file_of([]), listed) fails BadEntries {
+  expect read(file_of([]), :listed(listed)) fails BadEntries {
     problems: [Problem { line: 1, message: "there are no entries after the header" }],
   }
 }
 
 test "an entry that's left out has no say in its event's title" {
   file = file_of(["50 FREE,Ann,A,NT", "50 free,Ann,A,28.50"])
-  expect read(file, usual, keeps_fastest: true).events.map(event => event.title) == ["50 free"]
+  expect read(file, :as_entered(usual), keeps_fastest: true).events.map(event => event.title)
+    == ["50 free"]
 }
 
 test "when the fastest are kept, every other problem is reported, but no repeat" {
   rows = ["1 Fyl,Ann,A,NT", "1 Fyl,Ann,A,30.00", "1 Fly,Bo,A,NT", "1 Fly,Bo,A,NT", "1 Fly,,A,NT"]
   blank_name = Problem { line: 6, message: "the name is blank" }
-  expect read(file_of(rows), usual, keeps_fastest: true) fails BadEntries { problems: [blank_name] }
-  expect read_listed(file_of(rows), listed, keeps_fastest: true) fails BadEntries {
+  expect read(file_of(rows), :as_entered(usual), keeps_fastest: true) fails BadEntries {
+    problems: [blank_name],
+  }
+
+  expect read(file_of(rows), :listed(listed), keeps_fastest: true) fails BadEntries {
     problems: [
       Problem { line: 2, message: "\"1 Fyl\" isn't in the events file" },
       Problem { line: 3, message: "\"1 Fyl\" isn't in the events file" },

@@ -190,7 +190,8 @@ fn entries_file(swimmers: [Swimmer]) -> Text {
 }
 
 fn real_sheet(swimmers: [Swimmer], rules: Rules, draw: Int) -> Text {
-  sheet.format(meet.seed(meet.read(entries_file(swimmers), rules).events, draw), rules, draw)
+  events = meet.read(entries_file(swimmers), :as_entered(rules)).events
+  sheet.format(meet.seed(events, draw), rules, draw)
 }
 
 fn without_layout(text: Str) -> List<Text> {
@@ -289,7 +290,7 @@ fn events_file(listed: [ListedRace]) -> Text {
 
 fn real_listed_sheet(swimmers: [Swimmer], listed: [ListedRace], usual: Rules, draw: Int) -> Text {
   events =
-    meet.read_listed(entries_file(swimmers), schedule.read(events_file(listed), usual)).events
+    meet.read(entries_file(swimmers), :listed(schedule.read(events_file(listed), usual))).events
   sheet.format(meet.seed(events, draw), usual, draw, shows_settings: true)
 }
 
@@ -376,13 +377,13 @@ test "keeping the fastest gives the sheet of the model's kept lines, in any orde
     file = entries_file(swimmers)
     left_out = model_keep_fastest(swimmers).1
 
-    alone = meet.read(file, usual, keeps_fastest: true)
+    alone = meet.read(file, :as_entered(usual), keeps_fastest: true)
     printed = sheet.format(meet.seed(alone.events, draw), usual, draw)
     expect without_layout(printed) == model_sheet(kept, usual, draw)
     expect printed == real_sheet(kept, usual, draw)
     expect reports(alone) == left_out
 
-    whole = meet.read_listed(file, listings, keeps_fastest: true)
+    whole = meet.read(file, :listed(listings), keeps_fastest: true)
     expect sheet.format(meet.seed(whole.events, draw), usual, draw, shows_settings: true)
       == real_listed_sheet(kept, listed, usual, draw)
     expect reports(whole) == left_out
@@ -476,12 +477,12 @@ test "a line is left out just when it agrees in every column but the time and th
   problems = model_disagreements(lines, extras)
   if problems.is_empty() {
     left_out = model_keep_fastest(lines.map(line => line.swimmer)).1
-    expect reports(meet.read(file, usual, keeps_fastest: true)) == left_out
-    expect reports(meet.read_listed(file, listed, keeps_fastest: true)) == left_out
+    expect reports(meet.read(file, :as_entered(usual), keeps_fastest: true)) == left_out
+    expect reports(meet.read(file, :listed(listed), keeps_fastest: true)) == left_out
   } else {
     bad = meet.BadEntries { problems }
-    expect meet.read(file, usual, keeps_fastest: true) fails bad
-    expect meet.read_listed(file, listed, keeps_fastest: true) fails bad
+    expect meet.read(file, :as_entered(usual), keeps_fastest: true) fails bad
+    expect meet.read(file, :listed(listed), keeps_fastest: true) fails bad
   }
 }
 

@@ -13,14 +13,6 @@ proof fn titles_are_ordered(a: Str, b: Str, c: Str) {
   prove x.0 < y.0 or y.0 < x.0 or x.0 == y.0
 }
 
-proof fn nobody_is_in_an_event_twice(events: [Event], all: [Entry]) {
-  require has_no_repeats(all), are_events_of(events, all)
-
-  claim every event in events { are_different_swimmers(event.entrants) } by {
-    nobody_enters_twice(names.key(event.title), all)
-  }
-}
-
 proof fn nobody_enters_twice(key: Str, all: [Entry]) {
   require has_no_repeats(all), has_keys(all)
 
