@@ -1,7 +1,7 @@
 // Turns the entries file into a meet's events, and seeds them.
 part proofs/meet
 
-import ./entries { Contents, Entry, has_keys }
+import ./entries { Entry, has_keys }
 import ./heats { Rules }
 import ./look_alikes { LookAlike }
 import ./names
@@ -110,6 +110,11 @@ pub fn read(file: [u8], plan: Plan, keeps_fastest: Bool = false) -> Meet {
     every event in result.events {
       have_fastest_times(event.entrants, entered_in(names.key(event.title), given.entries))
     }
+  }
+
+  // The theorems in proofs/meet.stet can only use what `sift` claims if they know that it returned.
+  claim if succeeds {
+    repeats.sift(given.entries, given.detail_columns, keeps_fastest) returns _
   }
 
   contents = entries.read(file)
@@ -231,115 +236,4 @@ pub fn seed(events: [Event], draw: Int) -> List<SeededEvent> {
   claim every at, event in events { result[at] == seeding.seed(event, draw) }
 
   events.map(event => seeding.seed(event, draw))
-}
-
-// Neither an entry's line nor its details show on the sheet.
-spec fn as_seeded(entry: Entry) -> Entry { Entry { ..entry, line: 0, details: [] } }
-
-spec fn are_reordered(a: [Entry], b: [Entry]) -> Bool {
-  is_permutation(a.map(as_seeded), b.map(as_seeded))
-}
-
-// A file that was read has been sifted, but a proof has to be told that the call returned.
-spec fn can_sift(given: Contents, keeps_fastest: Bool) -> Bool {
-  repeats.sift(given.entries, given.detail_columns, keeps_fastest) returns _
-}
-
-// Two files with the same entries are seeded alike, down to their events' titles and order.
-pub proof fn entry_order_is_ignored(
-  a: [u8],
-  b: [u8],
-  rules: Rules,
-  keeps_fastest: Bool,
-  draw: Int,
-) {
-  spec in_a = entries.read(a).entries
-  spec in_b = entries.read(b).entries
-  claim if are_reordered(in_a, in_b)
-      and read(a, :as_entered(rules), keeps_fastest) returns first
-      and read(b, :as_entered(rules), keeps_fastest) returns second
-      and can_sift(entries.read(a), keeps_fastest)
-      and can_sift(entries.read(b), keeps_fastest) {
-    if seed(first.events, draw) returns _ and seed(second.events, draw) returns _ {
-      seed(first.events, draw) == seed(second.events, draw)
-    }
-  }
-
-  if are_reordered(in_a, in_b)
-      and read(a, :as_entered(rules), keeps_fastest) returns first
-      and read(b, :as_entered(rules), keeps_fastest) returns second
-      and can_sift(entries.read(a), keeps_fastest)
-      and can_sift(entries.read(b), keeps_fastest) {
-    if seed(first.events, draw) returns _ and seed(second.events, draw) returns _ {
-      spec kept_a = repeats.sift(in_a, entries.read(a).detail_columns, keeps_fastest).kept
-      spec kept_b = repeats.sift(in_b, entries.read(b).detail_columns, keeps_fastest).kept
-      if keeps_fastest { same_entries_are_kept(in_a, in_b, kept_a, kept_b) }
-      same_seeding(kept_a, kept_b, first.events, second.events, rules, draw)
-    }
-  }
-}
-
-// An event is seeded alike in any two meets that give it the same row of the events file and the
-// same entrants, wherever that row is, and whatever else either file has.
-pub proof fn other_events_are_ignored(
-  a: [u8],
-  a_listed: [Listing],
-  a_at: Size,
-  b: [u8],
-  b_listed: [Listing],
-  b_at: Size,
-  keeps_fastest: Bool,
-  draw: Int,
-) {
-  require a_at < a_listed.size, b_at < b_listed.size, a_listed[a_at] == b_listed[b_at]
-
-  spec key = names.key(a_listed[a_at].title)
-  spec (all_a, all_b) = (entries.read(a).entries, entries.read(b).entries)
-  spec (in_a, in_b) = (entered_in(key, all_a), entered_in(key, all_b))
-  claim if read(a, :listed(a_listed), keeps_fastest) returns first
-      and read(b, :listed(b_listed), keeps_fastest) returns second
-      and can_sift(entries.read(a), keeps_fastest)
-      and can_sift(entries.read(b), keeps_fastest) {
-    if is_permutation(in_a, in_b)
-        and seed(first.events, draw) returns x
-        and seed(second.events, draw) returns y {
-      x[a_at] == y[b_at]
-    }
-  }
-
-  if read(a, :listed(a_listed), keeps_fastest) returns first
-      and read(b, :listed(b_listed), keeps_fastest) returns second
-      and can_sift(entries.read(a), keeps_fastest)
-      and can_sift(entries.read(b), keeps_fastest) {
-    if is_permutation(in_a, in_b) {
-      spec kept_a = repeats.sift(all_a, entries.read(a).detail_columns, keeps_fastest).kept
-      spec kept_b = repeats.sift(all_b, entries.read(b).detail_columns, keeps_fastest).kept
-      if keeps_fastest { same_entrants_are_kept(key, all_a, all_b, kept_a, kept_b) }
-      seeding.entry_order_is_ignored(first.events[a_at], second.events[b_at], draw)
-    }
-  }
-}
-
-// An entry that's accepted is in one of the listed events, and in no other.
-pub proof fn each_entry_has_one_event(all: [Entry], listed: [Listing], events: [Event]) {
-  require schedule.are_different_events(listed), are_all_listed(all, listed)
-  require are_listed_events(events, listed, all)
-
-  claim every entry in all {
-    events.any(
-      event => names.key(event.title) == names.key(entry.event)
-        and event.entrants.has(entry.entrant)
-    )
-  }
-
-  claim events.all_distinct(event => names.key(event.title))
-}
-
-// If one order of the entries is refused for a repeat, so is every other.
-pub proof fn repeats_are_found_in_any_order(a: [Entry], b: [Entry]) {
-  require are_reordered(a, b)
-
-  claim has_no_repeats(a) == has_no_repeats(b)
-
-  permutation_all_pairs(a.map(as_seeded), b.map(as_seeded), (x, y) => not is_repeat(x, y))
 }

@@ -1,5 +1,99 @@
-// The lemmas behind the claims in meet.stet.
+// The theorems about whole meets, and then the lemmas behind them and the claims in meet.stet.
 part of meet
+
+// Neither an entry's line nor its details show on the sheet.
+spec fn as_seeded(entry: Entry) -> Entry { Entry { ..entry, line: 0, details: [] } }
+
+spec fn are_reordered(a: [Entry], b: [Entry]) -> Bool {
+  is_permutation(a.map(as_seeded), b.map(as_seeded))
+}
+
+// Two files with the same entries are seeded alike, down to their events' titles and order.
+pub proof fn entry_order_is_ignored(
+  a: [u8],
+  b: [u8],
+  rules: Rules,
+  keeps_fastest: Bool,
+  draw: Int,
+) {
+  spec (in_a, in_b) = (entries.read(a), entries.read(b))
+  spec first = read(a, :as_entered(rules), keeps_fastest)
+  spec second = read(b, :as_entered(rules), keeps_fastest)
+  claim if are_reordered(in_a.entries, in_b.entries)
+      and read(a, :as_entered(rules), keeps_fastest) returns _
+      and read(b, :as_entered(rules), keeps_fastest) returns _
+      and seed(first.events, draw) returns x
+      and seed(second.events, draw) returns y {
+    x == y
+  } by {
+    spec kept_a = repeats.sift(in_a.entries, in_a.detail_columns, keeps_fastest).kept
+    spec kept_b = repeats.sift(in_b.entries, in_b.detail_columns, keeps_fastest).kept
+    if keeps_fastest {
+      same_entries_are_kept(in_a.entries, in_b.entries, kept_a, kept_b)
+    }
+
+    same_seeding(kept_a, kept_b, first.events, second.events, rules, draw)
+  }
+}
+
+// An event is seeded alike in any two meets that give it the same row of the events file and the
+// same entrants, wherever that row is, and whatever else either file has.
+pub proof fn other_events_are_ignored(
+  a: [u8],
+  a_listed: [Listing],
+  a_at: Size,
+  b: [u8],
+  b_listed: [Listing],
+  b_at: Size,
+  keeps_fastest: Bool,
+  draw: Int,
+) {
+  require a_at < a_listed.size, b_at < b_listed.size, a_listed[a_at] == b_listed[b_at]
+
+  spec key = names.key(a_listed[a_at].title)
+  spec (in_a, in_b) = (entries.read(a), entries.read(b))
+  spec first = read(a, :listed(a_listed), keeps_fastest)
+  spec second = read(b, :listed(b_listed), keeps_fastest)
+  claim if read(a, :listed(a_listed), keeps_fastest) returns _
+      and read(b, :listed(b_listed), keeps_fastest) returns _
+      and is_permutation(entered_in(key, in_a.entries), entered_in(key, in_b.entries))
+      and seed(first.events, draw) returns x
+      and seed(second.events, draw) returns y {
+    x[a_at] == y[b_at]
+  } by {
+    spec kept_a = repeats.sift(in_a.entries, in_a.detail_columns, keeps_fastest).kept
+    spec kept_b = repeats.sift(in_b.entries, in_b.detail_columns, keeps_fastest).kept
+    if keeps_fastest {
+      same_entrants_are_kept(key, in_a.entries, in_b.entries, kept_a, kept_b)
+    }
+
+    seeding.entry_order_is_ignored(first.events[a_at], second.events[b_at], draw)
+  }
+}
+
+// An entry that's accepted is in one of the listed events, and in no other.
+pub proof fn each_entry_has_one_event(all: [Entry], listed: [Listing], events: [Event]) {
+  require schedule.are_different_events(listed), are_all_listed(all, listed)
+  require are_listed_events(events, listed, all)
+
+  claim every entry in all {
+    events.any(
+      event => names.key(event.title) == names.key(entry.event)
+        and event.entrants.has(entry.entrant)
+    )
+  }
+
+  claim events.all_distinct(event => names.key(event.title))
+}
+
+// If one order of the entries is refused for a repeat, so is every other.
+pub proof fn repeats_are_found_in_any_order(a: [Entry], b: [Entry]) {
+  require are_reordered(a, b)
+
+  claim has_no_repeats(a) == has_no_repeats(b)
+
+  permutation_all_pairs(a.map(as_seeded), b.map(as_seeded), (x, y) => not is_repeat(x, y))
+}
 
 // Sorting needs the order to be consistent.
 proof fn titles_are_ordered(a: Str, b: Str, c: Str) {
