@@ -43,14 +43,14 @@ pub fn rank(entrants: [Entrant], event: Str, draw: Int) -> List<Entrant> {
   entrants.sorted_by(entrant => standing(entrant, event_key, draw))
 }
 
-type Standing = (Bool, Int, u64, Text, Text, Text, Text)
+type Standing = (times.SortKey, u64, Text, Text, Text, Text)
 
 // The lower standing ranks first. The keys only matter if two tickets are equal, and the spelling
 // if a swimmer is entered twice. They keep entry order out of those cases too.
 fn standing(entrant: Entrant, event_key: Str, draw: Int) -> Standing {
   (name, team) = (names.key(entrant.name), names.key(entrant.team))
   drawn = ticket(draw, event_key, name, team)
-  (entrant.time is none, entrant.time else 0, drawn, name, team, entrant.name, entrant.team)
+  (times.sort_key(entrant.time), drawn, name, team, entrant.name, entrant.team)
 }
 
 // The lowest ticket wins a tie. It's a hash and not a shuffle, so that a late entry or a scratch

@@ -3,6 +3,7 @@ import ./entries { DetailColumn, Entry, has_keys }
 import ./names
 import ./ranking { is_faster, is_same_swimmer }
 import ./rows { Problem }
+import ./times
 
 // An entry that gave way to the same swimmer's entry on another line.
 pub data LeftOut { entry: Entry, kept_line: Int }
@@ -250,9 +251,7 @@ fn is_better(a: Entry, b: Entry) -> Bool {
   claim result == is_preferred(a, b)
 
   (x, y) = (a.entrant, b.entrant)
-  if x.time != y.time {
-    return (x.time is none, x.time else 0) < (y.time is none, y.time else 0)
-  }
+  if x.time != y.time { return times.sort_key(x.time) < times.sort_key(y.time) }
 
   (x.name[..], x.team[..], a.event[..]) < (y.name[..], y.team[..], b.event[..])
 }

@@ -1,4 +1,4 @@
-// Reads and writes entry times.
+// Reads, orders and writes entry times.
 
 // A time in hundredths of a second. One under 8.00 seconds is a slip, such as 1.02 for 1:02.00.
 pub type Time = Int where it >= 800
@@ -37,6 +37,11 @@ fn parse_decimals(digits: Str) -> Int? {
   if digits.is_empty() or digits.size > 2 { return none }
   digits.pad_end(2, '0').parse_digits(10)
 }
+
+// The faster time has the lower key. No time comes after every time, since false sorts before true.
+pub fn sort_key(time: Time?) -> SortKey { (time is none, time else 0) }
+
+pub type SortKey = (Bool, Int)
 
 pub fn format(time: Time?) -> Text {
   hundredths = time else return "NT"

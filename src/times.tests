@@ -46,3 +46,8 @@ test "times are written as on a scoreboard" {
 }
 
 test "a time reads back as it was written" (time: Time?) { expect parse(format(time)) == time }
+
+test "times sort fastest first, and no time sorts after the slowest" {
+  expect sort_key(800) < sort_key(801)
+  expect sort_key(Int.max_value()) < sort_key(none)
+}
