@@ -9,11 +9,7 @@ import ./times
 pub data LeftOut { entry: Entry, kept_line: Int }
 
 // Each list is in the order of the entries. If there are problems, there can be no sheet.
-pub data Sifted {
-  kept: List<Entry> = [],
-  left_out: List<LeftOut> = [],
-  problems: List<Problem> = [],
-}
+pub data Sifted { kept: List<Entry>, left_out: List<LeftOut>, problems: List<Problem> }
 
 pub spec fn is_repeat(a: Entry, b: Entry) -> Bool {
   names.key(a.event) == names.key(b.event) and is_same_swimmer(a.entrant, b.entrant)
@@ -88,12 +84,14 @@ pub fn sift(take all: List<Entry>, columns: [DetailColumn], keeps_fastest: Bool)
     }
   }
 
-  if keeps_fastest {
-    return Sifted { ..keep_fastest(all), problems: find_disagreements(all, columns) }
+  firsts = find_firsts(all)
+  if not keeps_fastest {
+    problems = find_repeats(all, firsts)
+    return Sifted { kept: all, left_out: [], problems }
   }
 
-  problems = find_repeats(all)
-  Sifted { kept: all, problems }
+  (kept, left_out) = keep_best(all, firsts)
+  Sifted { kept, left_out, problems: find_disagreements(all, firsts, columns) }
 }
 
 type Identity = (Text, Text, Text)
@@ -103,62 +101,76 @@ fn identity(entry: Entry) -> Identity {
   (names.key(entry.event), names.key(entry.entrant.name), names.key(entry.entrant.team))
 }
 
-fn find_repeats(all: [Entry]) -> List<Problem> {
+// True if `firsts` has, for each entry, the position of that swimmer's first entry in that event.
+spec fn are_firsts(firsts: [Size], all: [Entry]) -> Bool {
+  firsts.size == all.size
+    and has_keys(all)
+    and (every at, first in firsts { first <= at and is_repeat(all[first], all[at]) })
+    and every i in 0..all.size {
+      every j in 0..all.size {
+        if is_repeat(all[i], all[j]) { firsts[i] == firsts[j] }
+      }
+    }
+}
+
+// Works out whose line is whose. From here on, a swimmer is known by their first entry's position.
+fn find_firsts(all: [Entry]) -> List<Size> {
+  claim are_firsts(result, all)
+
+  var seen = Map<Identity, Size>(), firsts = List<Size>()
+  for at, entry in all {
+    invariant firsts.size == at and has_keys(all[..at])
+    invariant every swimmer, first in seen { first < at and identity(all[first]) == swimmer }
+    invariant every i in 0..at {
+      identity(all[i]) returns _ and seen.get(identity(all[i])) == firsts[i] and firsts[i] <= i
+    }
+
+    firsts.push(seen.get_or_insert(identity(entry), at))
+  }
+
+  firsts
+}
+
+// Each of a swimmer's lines in an event is a problem, except the first.
+fn find_repeats(all: [Entry], firsts: [Size]) -> List<Problem> {
+  proved require are_firsts(firsts, all)
+
   claim result.is_empty() == has_no_repeats(all)
 
-  var first_lines = Map<Identity, Int>(), problems = List<Problem>()
-  for at, entry in all {
-    // The map has just the swimmers so far, so there's a problem once any of them is repeated.
-    invariant problems.is_empty() == has_no_repeats(all[..at])
-    invariant every i in 0..at {
-      identity(all[i]) returns _ and first_lines.has(identity(all[i]))
-    }
-
-    invariant every seen, _ in first_lines {
-      any i in 0..at { identity(all[i]) == seen }
-    }
-
-    key = identity(entry)
-    if first_lines.get(key) is some(first) {
-      problems.push(Problem { line: entry.line, message: describe_repeat(entry, first) })
-    } else {
-      first_lines[key] = entry.line
-    }
+  var problems = List<Problem>()
+  for at, first in firsts {
+    if first == at { continue }
+    problems.push(Problem { line: all[at].line, message: describe_repeat(all[at], all[first]) })
   }
 
   problems
 }
 
-fn describe_repeat(entry: Entry, first_line: Int) -> Text {
-  "{entry.entrant.name} is already entered in {entry.event}, on line {first_line}"
+fn describe_repeat(entry: Entry, first: Entry) -> Text {
+  "{entry.entrant.name} is already entered in {entry.event}, on line {first.line}"
 }
 
 // A line is a problem if its details differ from those of that swimmer's first line in the event.
-fn find_disagreements(all: [Entry], columns: [DetailColumn]) -> List<Problem> {
+fn find_disagreements(all: [Entry], firsts: [Size], columns: [DetailColumn]) -> List<Problem> {
+  proved require are_firsts(firsts, all)
+
   claim result.is_empty() == all_repeats_agree(all)
 
-  // Most files have no details, and then there's no need to work out who each line is for.
+  // Most files have no details, and so need no list of their keys.
   if all.all(entry => entry.details.is_empty()) { return [] }
 
-  swimmers = all.map(identity)
   details = all.map(detail_keys)
-  var firsts = Map<Identity, Size>(), problems = List<Problem>()
-  for at, swimmer in swimmers {
-    invariant every seen, first in firsts { first < at and swimmers[first] == seen }
-    invariant every i in 0..at { firsts.has(swimmers[i]) }
+  var problems = List<Problem>()
+  for at, first in firsts {
     invariant if problems.is_empty() {
-      every i in 0..at {
-        firsts.get(swimmers[i]) is some(first) and details[i] == details[first]
-      }
+      every i in 0..at { details[i] == details[firsts[i]] }
     } else {
       not all_repeats_agree(all)
     }
 
-    first = firsts.get_or_insert(swimmer, at)
-    if details[at] == details[first] { continue }
-
-    column = describe_column(columns[first_difference(details[at], details[first])])
-    message = "{describe_repeat(all[at], all[first].line)}, but {column} differs"
+    differing = first_difference(details[at], details[first]) else continue
+    column = describe_column(columns[differing])
+    message = "{describe_repeat(all[at], all[first])}, but {column} differs"
     problems.push(Problem { line: all[at].line, message })
   }
 
@@ -167,10 +179,17 @@ fn find_disagreements(all: [Entry], columns: [DetailColumn]) -> List<Problem> {
 
 fn detail_keys(entry: Entry) -> List<Text> { entry.details.map(cell => names.key(cell)) }
 
-fn first_difference(a: [Text], b: [Text]) -> Size {
-  var at = 0
-  while a[at] == b[at] { at += 1 }
-  at
+// Returns the position of the first cell that differs, or none if they're all the same.
+fn first_difference(a: [Text], b: [Text]) -> Size? {
+  require a.size == b.size
+
+  claim (result is none) == (a == b)
+
+  for at, cell in a {
+    if cell != b[at] { return at }
+  }
+
+  none
 }
 
 // The number is there since a title can be blank, or the same as another.
@@ -179,47 +198,51 @@ fn describe_column(column: DetailColumn) -> Text {
   if column.title.is_empty() { number } else { "{number} ({column.title})" }
 }
 
-// Keeps each swimmer's fastest entry in each event, and leaves out their others.
-fn keep_fastest(all: [Entry]) -> Sifted {
-  claim result.problems.is_empty() and are_best_of(result.kept, all)
-  claim is_permutation(result.kept + result.left_out.map(gone => gone.entry), all)
-  claim every gone in result.left_out {
-    any best in result.kept { best.line == gone.kept_line and is_repeat(best, gone.entry) }
+// Returns each swimmer's best entry in each event, and then the others, which are left out.
+fn keep_best(all: [Entry], firsts: [Size]) -> (List<Entry>, List<LeftOut>) {
+  proved require are_firsts(firsts, all)
+
+  claim are_best_of(result.0, all)
+  claim is_permutation(result.0 + result.1.map(gone => gone.entry), all)
+  claim every gone in result.1 {
+    any best in result.0 { best.line == gone.kept_line and is_repeat(best, gone.entry) }
   }
 
-  positions = find_best(all)
-  var sifted = Sifted {}
+  positions = find_best(all, firsts)
+  var kept = List<Entry>(), left_out = List<LeftOut>()
   for at, best in positions {
-    invariant sifted.problems.is_empty() and has_no_repeats(sifted.kept)
-    invariant is_permutation(sifted.kept + sifted.left_out.map(gone => gone.entry), all[..at])
+    invariant has_no_repeats(kept)
+    invariant is_permutation(kept + left_out.map(gone => gone.entry), all[..at])
     invariant every i in 0..at {
-      if positions[i] == i { sifted.kept.has(all[i]) }
+      if positions[i] == i { kept.has(all[i]) }
     }
 
-    invariant every entry in sifted.kept {
+    invariant every entry in kept {
       any i in 0..at { positions[i] == i and all[i] == entry }
     }
 
-    invariant every gone in sifted.left_out {
+    invariant every gone in left_out {
       any i in 0..at {
         gone.entry == all[i] and gone.kept_line == all[positions[i]].line
       }
     }
 
     if best == at {
-      sifted.kept.push(all[at])
+      kept.push(all[at])
     } else {
-      sifted.left_out.push(LeftOut { entry: all[at], kept_line: all[best].line })
+      left_out.push(LeftOut { entry: all[at], kept_line: all[best].line })
     }
   }
 
-  sifted
+  (kept, left_out)
 }
 
 // For each entry, returns the position of that swimmer's best in that event. Of entries that are
 // alike, the first is the best.
-fn find_best(all: [Entry]) -> List<Size> {
-  claim result.size == all.size and has_keys(all)
+fn find_best(all: [Entry], firsts: [Size]) -> List<Size> {
+  proved require are_firsts(firsts, all)
+
+  claim result.size == all.size
   claim every at, best in result {
     best < all.size and is_repeat(all[best], all[at]) and not is_preferred(all[at], all[best])
   }
@@ -230,19 +253,17 @@ fn find_best(all: [Entry]) -> List<Size> {
     }
   }
 
-  keys = all.map(identity)
-  var best = Map<Identity, Size>()
-  for at, key in keys {
-    invariant every seen, leader in best { leader < at and keys[leader] == seen }
-    invariant every i in 0..at {
-      best.get(keys[i]) is some(leader) and not is_preferred(all[i], all[leader])
-    }
+  // Each swimmer's best so far is noted at the position of their first entry.
+  var leaders = copy firsts
+  for at, first in firsts {
+    invariant leaders.size == all.size
+    invariant every i, leader in leaders { leader < all.size and is_repeat(all[leader], all[i]) }
+    invariant every i in 0..at { not is_preferred(all[i], all[leaders[firsts[i]]]) }
 
-    edit leader = best.get_or_insert(key, at)
-    if is_better(all[at], all[leader]) { leader = at }
+    if is_better(all[at], all[leaders[first]]) { leaders[first] = at }
   }
 
-  keys.map(key => best.get(key) else panic("every swimmer has a best entry"))
+  firsts.map(first => leaders[first])
 }
 
 // Spelling settles a tie. The kept entry's spelling is printed, so taking the earlier line would

@@ -2,7 +2,7 @@
 fn sift_rows(rows: [Str]) -> Sifted {
   contents = entries.read("event,name,team,time\n{rows.join("\n")}")
   expect contents.problems == []
-  keep_fastest(contents.entries)
+  sift(contents.entries, contents.detail_columns, keeps_fastest: true)
 }
 
 fn Sifted.kept_lines(self) -> List<Int> { @kept.map(entry => entry.line) }
@@ -55,4 +55,7 @@ test "another event, name or team isn't a repeat" {
   expect sifted.left_out == []
 }
 
-expect keep_fastest([]) == Sifted {}
+expect sift([], [], keeps_fastest: true) == Sifted { kept: [], left_out: [], problems: [] }
+
+expect first_difference(["a", "b", "c"], ["a", "x", "y"]) == 1
+expect first_difference(["a", "b"], ["a", "b"]) is none
