@@ -84,17 +84,17 @@ fn describe_look_alike(alike: LookAlike) -> Text {
 fn read_file(path: Path?) -> List<u8> { io.reader_or_stdin(path).read_all() }
 
 // The entries aren't checked unless the events file, if there is one, is good.
-fn read_meet(entries_file: [u8], events_file: [u8]?, rules: Rules, keeps_fastest: Bool) -> Meet {
+fn read_meet(entries_file: [u8], events_file: [u8]?, rules: Rules, keep_fastest: Bool) -> Meet {
   claim if succeeds {
     if events_file is some(listed) {
-      result == meet.read(entries_file, :listed(schedule.read(listed, rules)), keeps_fastest)
+      result == meet.read(entries_file, :listed(schedule.read(listed, rules)), keep_fastest)
     } else {
-      result == meet.read(entries_file, :as_entered(rules), keeps_fastest)
+      result == meet.read(entries_file, :as_entered(rules), keep_fastest)
     }
   }
 
-  file = events_file else return meet.read(entries_file, :as_entered(rules), keeps_fastest)
-  meet.read(entries_file, :listed(schedule.read(file, rules)), keeps_fastest)
+  file = events_file else return meet.read(entries_file, :as_entered(rules), keep_fastest)
+  meet.read(entries_file, :listed(schedule.read(file, rules)), keep_fastest)
 }
 
 fn run(options: Options) -> Outcome {
@@ -112,9 +112,9 @@ fn run(options: Options) -> Outcome {
 
   // What's printed is the sheet for the files that were named and the organizer's settings.
   claim if result is :printed | :small_heats {
-    any read_meet(entered, listed, given, keeps_fastest) returned read {
+    any read_meet(entered, listed, given, keep_fastest) returned read {
       given == chosen
-        and keeps_fastest == options.keep_fastest
+        and keep_fastest == options.keep_fastest
         and (any read_file(path) returned contents {
           path == options.file.path() and contents == entered
         })

@@ -88,12 +88,12 @@ pub spec fn follow_plan(events: [Event], plan: Plan, all: [Entry]) -> Bool {
 
 // One bad entry fails the whole file, since a sheet without it would leave a swimmer out. An entry
 // for an event that the plan doesn't allow is a bad one, even if it would be left out.
-pub fn read(file: [u8], plan: Plan, keeps_fastest: Bool = false) -> Meet {
+pub fn read(file: [u8], plan: Plan, keep_fastest: Bool = false) -> Meet {
   spec given = entries.read(file)
-  spec chosen = repeats.sift(given.entries, given.detail_columns, keeps_fastest)
+  spec chosen = repeats.sift(given.entries, given.detail_columns, keep_fastest)
   claim succeeds
     == (given.problems.is_empty()
-      and are_allowed(given.entries, keeps_fastest)
+      and are_allowed(given.entries, keep_fastest)
       and if plan is :listed(listed) { are_all_listed(given.entries, listed) })
   claim if succeeds {
     follow_plan(result.events, plan, chosen.kept)
@@ -106,7 +106,7 @@ pub fn read(file: [u8], plan: Plan, keeps_fastest: Bool = false) -> Meet {
   }
 
   // Nobody is seeded by a slower time than their best.
-  claim if succeeds and keeps_fastest {
+  claim if succeeds and keep_fastest {
     every event in result.events {
       have_fastest_times(event.entrants, entered_in(names.key(event.title), given.entries))
     }
@@ -114,12 +114,12 @@ pub fn read(file: [u8], plan: Plan, keeps_fastest: Bool = false) -> Meet {
 
   // The theorems in proofs/meet.stet can only use what `sift` claims if they know that it returned.
   claim if succeeds {
-    repeats.sift(given.entries, given.detail_columns, keeps_fastest) returns _
+    repeats.sift(given.entries, given.detail_columns, keep_fastest) returns _
   }
 
   contents = entries.read(file)
   unlisted = if plan is :listed(listed) { find_unlisted(contents.entries, listed) } else { [] }
-  sifted = repeats.sift(contents.entries, contents.detail_columns, keeps_fastest)
+  sifted = repeats.sift(contents.entries, contents.detail_columns, keep_fastest)
   refuse_problems(contents.problems + unlisted + sifted.problems)
 
   events = match plan {
@@ -132,7 +132,7 @@ pub fn read(file: [u8], plan: Plan, keeps_fastest: Bool = false) -> Meet {
   }
 
   prove every event in events {
-    if keeps_fastest {
+    if keep_fastest {
       have_fastest_times(event.entrants, entered_in(names.key(event.title), given.entries))
     }
   } by {

@@ -89,18 +89,18 @@ test "a file with no entries is refused, though events are listed" {
 
 test "an entry that's left out has no say in its event's title" {
   file = file_of(["50 FREE,Ann,A,NT", "50 free,Ann,A,28.50"])
-  expect read(file, :as_entered(usual), keeps_fastest: true).events.map(event => event.title)
+  expect read(file, :as_entered(usual), keep_fastest: true).events.map(event => event.title)
     == ["50 free"]
 }
 
 test "when the fastest are kept, every other problem is reported, but no repeat" {
   rows = ["1 Fyl,Ann,A,NT", "1 Fyl,Ann,A,30.00", "1 Fly,Bo,A,NT", "1 Fly,Bo,A,NT", "1 Fly,,A,NT"]
   blank_name = Problem { line: 6, message: "the name is blank" }
-  expect read(file_of(rows), :as_entered(usual), keeps_fastest: true) fails BadEntries {
+  expect read(file_of(rows), :as_entered(usual), keep_fastest: true) fails BadEntries {
     problems: [blank_name],
   }
 
-  expect read(file_of(rows), :listed(listed), keeps_fastest: true) fails BadEntries {
+  expect read(file_of(rows), :listed(listed), keep_fastest: true) fails BadEntries {
     problems: [
       Problem { line: 2, message: "\"1 Fyl\" isn't in the events file" },
       Problem { line: 3, message: "\"1 Fyl\" isn't in the events file" },

@@ -377,13 +377,13 @@ test "keeping the fastest gives the sheet of the model's kept lines, in any orde
     file = entries_file(swimmers)
     left_out = model_keep_fastest(swimmers).1
 
-    alone = meet.read(file, :as_entered(usual), keeps_fastest: true)
+    alone = meet.read(file, :as_entered(usual), keep_fastest: true)
     printed = sheet.format(meet.seed(alone.events, draw), usual, draw)
     expect without_layout(printed) == model_sheet(kept, usual, draw)
     expect printed == real_sheet(kept, usual, draw)
     expect reports(alone) == left_out
 
-    whole = meet.read(file, :listed(listings), keeps_fastest: true)
+    whole = meet.read(file, :listed(listings), keep_fastest: true)
     expect sheet.format(meet.seed(whole.events, draw), usual, draw, shows_settings: true)
       == real_listed_sheet(kept, listed, usual, draw)
     expect reports(whole) == left_out
@@ -477,12 +477,12 @@ test "a line is left out just when it agrees in every column but the time and th
   problems = model_disagreements(lines, extras)
   if problems.is_empty() {
     left_out = model_keep_fastest(lines.map(line => line.swimmer)).1
-    expect reports(meet.read(file, :as_entered(usual), keeps_fastest: true)) == left_out
-    expect reports(meet.read(file, :listed(listed), keeps_fastest: true)) == left_out
+    expect reports(meet.read(file, :as_entered(usual), keep_fastest: true)) == left_out
+    expect reports(meet.read(file, :listed(listed), keep_fastest: true)) == left_out
   } else {
     bad = meet.BadEntries { problems }
-    expect meet.read(file, :as_entered(usual), keeps_fastest: true) fails bad
-    expect meet.read(file, :listed(listed), keeps_fastest: true) fails bad
+    expect meet.read(file, :as_entered(usual), keep_fastest: true) fails bad
+    expect meet.read(file, :listed(listed), keep_fastest: true) fails bad
   }
 }
 

@@ -37,8 +37,8 @@ pub spec fn all_repeats_agree(all: [Entry]) -> Bool {
 }
 
 // True if there's nothing wrong with whatever repeats there are.
-pub spec fn are_allowed(all: [Entry], keeps_fastest: Bool) -> Bool {
-  if keeps_fastest { all_repeats_agree(all) } else { has_no_repeats(all) }
+pub spec fn are_allowed(all: [Entry], keep_fastest: Bool) -> Bool {
+  if keep_fastest { all_repeats_agree(all) } else { has_no_repeats(all) }
 }
 
 // True if `a` is faster than `b`, or as fast with a spelling that sorts earlier.
@@ -59,9 +59,9 @@ pub spec fn are_best_of(kept: [Entry], all: [Entry]) -> Bool {
 }
 
 // A repeat is a problem, unless the organizer has asked to keep the fastest and its details agree.
-pub fn sift(take all: List<Entry>, columns: [DetailColumn], keeps_fastest: Bool) -> Sifted {
-  claim result.problems.is_empty() == are_allowed(old all, keeps_fastest)
-  claim if keeps_fastest {
+pub fn sift(take all: List<Entry>, columns: [DetailColumn], keep_fastest: Bool) -> Sifted {
+  claim result.problems.is_empty() == are_allowed(old all, keep_fastest)
+  claim if keep_fastest {
     are_best_of(result.kept, old all)
   } else {
     result.kept == old all and result.left_out.is_empty()
@@ -85,7 +85,7 @@ pub fn sift(take all: List<Entry>, columns: [DetailColumn], keeps_fastest: Bool)
   }
 
   firsts = find_firsts(all)
-  if not keeps_fastest {
+  if not keep_fastest {
     problems = find_repeats(all, firsts)
     return Sifted { kept: all, left_out: [], problems }
   }

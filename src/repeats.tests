@@ -2,7 +2,7 @@
 fn sift_rows(rows: [Str]) -> Sifted {
   contents = entries.read("event,name,team,time\n{rows.join("\n")}")
   expect contents.problems == []
-  sift(contents.entries, contents.detail_columns, keeps_fastest: true)
+  sift(contents.entries, contents.detail_columns, keep_fastest: true)
 }
 
 fn Sifted.kept_lines(self) -> List<Int> { @kept.map(entry => entry.line) }
@@ -55,7 +55,7 @@ test "another event, name or team isn't a repeat" {
   expect sifted.left_out == []
 }
 
-expect sift([], [], keeps_fastest: true) == Sifted { kept: [], left_out: [], problems: [] }
+expect sift([], [], keep_fastest: true) == Sifted { kept: [], left_out: [], problems: [] }
 
 expect first_difference(["a", "b", "c"], ["a", "x", "y"]) == 1
 expect first_difference(["a", "b"], ["a", "b"]) is none

@@ -9,26 +9,20 @@ spec fn are_reordered(a: [Entry], b: [Entry]) -> Bool {
 }
 
 // Two files with the same entries are seeded alike, down to their events' titles and order.
-pub proof fn entry_order_is_ignored(
-  a: [u8],
-  b: [u8],
-  rules: Rules,
-  keeps_fastest: Bool,
-  draw: Int,
-) {
+pub proof fn entry_order_is_ignored(a: [u8], b: [u8], rules: Rules, keep_fastest: Bool, draw: Int) {
   spec (in_a, in_b) = (entries.read(a), entries.read(b))
-  spec first = read(a, :as_entered(rules), keeps_fastest)
-  spec second = read(b, :as_entered(rules), keeps_fastest)
+  spec first = read(a, :as_entered(rules), keep_fastest)
+  spec second = read(b, :as_entered(rules), keep_fastest)
   claim if are_reordered(in_a.entries, in_b.entries)
-      and read(a, :as_entered(rules), keeps_fastest) returns _
-      and read(b, :as_entered(rules), keeps_fastest) returns _
+      and read(a, :as_entered(rules), keep_fastest) returns _
+      and read(b, :as_entered(rules), keep_fastest) returns _
       and seed(first.events, draw) returns x
       and seed(second.events, draw) returns y {
     x == y
   } by {
-    spec kept_a = repeats.sift(in_a.entries, in_a.detail_columns, keeps_fastest).kept
-    spec kept_b = repeats.sift(in_b.entries, in_b.detail_columns, keeps_fastest).kept
-    if keeps_fastest {
+    spec kept_a = repeats.sift(in_a.entries, in_a.detail_columns, keep_fastest).kept
+    spec kept_b = repeats.sift(in_b.entries, in_b.detail_columns, keep_fastest).kept
+    if keep_fastest {
       same_entries_are_kept(in_a.entries, in_b.entries, kept_a, kept_b)
     }
 
@@ -45,25 +39,25 @@ pub proof fn other_events_are_ignored(
   b: [u8],
   b_listed: [Listing],
   b_at: Size,
-  keeps_fastest: Bool,
+  keep_fastest: Bool,
   draw: Int,
 ) {
   require a_at < a_listed.size, b_at < b_listed.size, a_listed[a_at] == b_listed[b_at]
 
   spec key = names.key(a_listed[a_at].title)
   spec (in_a, in_b) = (entries.read(a), entries.read(b))
-  spec first = read(a, :listed(a_listed), keeps_fastest)
-  spec second = read(b, :listed(b_listed), keeps_fastest)
-  claim if read(a, :listed(a_listed), keeps_fastest) returns _
-      and read(b, :listed(b_listed), keeps_fastest) returns _
+  spec first = read(a, :listed(a_listed), keep_fastest)
+  spec second = read(b, :listed(b_listed), keep_fastest)
+  claim if read(a, :listed(a_listed), keep_fastest) returns _
+      and read(b, :listed(b_listed), keep_fastest) returns _
       and is_permutation(entered_in(key, in_a.entries), entered_in(key, in_b.entries))
       and seed(first.events, draw) returns x
       and seed(second.events, draw) returns y {
     x[a_at] == y[b_at]
   } by {
-    spec kept_a = repeats.sift(in_a.entries, in_a.detail_columns, keeps_fastest).kept
-    spec kept_b = repeats.sift(in_b.entries, in_b.detail_columns, keeps_fastest).kept
-    if keeps_fastest {
+    spec kept_a = repeats.sift(in_a.entries, in_a.detail_columns, keep_fastest).kept
+    spec kept_b = repeats.sift(in_b.entries, in_b.detail_columns, keep_fastest).kept
+    if keep_fastest {
       same_entrants_are_kept(key, in_a.entries, in_b.entries, kept_a, kept_b)
     }
 
