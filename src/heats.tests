@@ -1,3 +1,5 @@
+import ./rules { HeatCount }
+
 // Divides swimmers who are named by their rank, so 1 is the fastest.
 fn heats_of(
   swimmers: Size,

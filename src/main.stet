@@ -1,12 +1,12 @@
 // The heats command: reads a swim meet's entries, and prints its heat sheet.
 import cli
 import io
-import ./heats { HeatCount, HeatSize, Rules }
 import ./lanes { LaneCount }
 import ./look_alikes { LookAlike }
 import ./meet { Meet }
 import ./repeats { LeftOut }
 import ./rows { Problem }
+import ./rules { HeatCount, HeatSize, Rules }
 import ./schedule
 import ./sheet
 

@@ -2,12 +2,12 @@
 part proofs/meet
 
 import ./entries { Entry, has_keys }
-import ./heats { Rules }
 import ./look_alikes { LookAlike }
 import ./names
 import ./ranking { Entrant, are_different_swimmers, is_faster, is_same_swimmer }
 import ./repeats { LeftOut, are_allowed, are_best_of, has_no_repeats, is_repeat }
 import ./rows { Problem }
+import ./rules { Rules }
 import ./schedule { Listing }
 import ./seeding { Event, SeededEvent }
 

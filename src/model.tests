@@ -4,10 +4,11 @@ import codec
 import random
 import sha256
 import server/scenarios { write_file }
-import ./heats { Rules }
+import ./heats
 import ./main { run_rows, with_tool }
 import ./meet
 import ./rows { Problem }
+import ./rules { Rules }
 import ./schedule
 import ./sheet
 

@@ -1,8 +1,8 @@
 // Reads the events file, which is CSV with a header row, and a row for each of the meet's events.
 import csv
-import ./heats { Order, Rules }
 import ./names
 import ./rows { Problem, next_row }
+import ./rules { Order, Rules }
 
 pub data Listing { title: Text, rules: Rules }
 

@@ -1,8 +1,9 @@
 // Seeds one event: ranks its entrants, divides them into heats and gives out the lanes.
-import ./heats { Order, Rules }
+import ./heats
 import ./lanes { LaneCount, off_center }
 import ./names
 import ./ranking { Entrant, is_faster, ranks_ahead }
+import ./rules { Order, Rules }
 
 pub data Event { title: Text, rules: Rules, entrants: List<Entrant> }
 

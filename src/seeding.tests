@@ -1,3 +1,4 @@
+import ./rules { Limit }
 import ./times
 
 const six_lanes = Rules { lanes: 6, circle_heats: 2, min_heat: 3 }
@@ -31,7 +32,7 @@ test "fastest first reverses the heats after the minimum is met, and keeps their
     == ["1:9 2:5 3:1 4:3 5:7 6:11", "1:10 2:6 3:2 4:4 5:8", "2:14 3:12 4:13"]
 }
 
-fn limited(event: Event, limit: heats.Limit) -> SeededEvent {
+fn limited(event: Event, limit: Limit) -> SeededEvent {
   seed(Event { ..event, rules: Rules { ..event.rules, limit } }, draw: 1)
 }
 

@@ -1,7 +1,7 @@
 // Lays out the heat sheet as plain text.
 import unicode
-import ./heats { Rules }
 import ./ranking { Entrant }
+import ./rules { Rules }
 import ./seeding { Event, Heat, SeededEvent, Start }
 import ./times
 
