@@ -1,7 +1,7 @@
 // Circle seeding: deals swimmers around some heats, like cards.
 
 // Deals `ranked`, which is fastest first, starting with the last heat and moving toward the first.
-// Returns the heats in the order that they swim, each with its fastest swimmer first.
+// Returns the heats with the top seed's last, each with its fastest swimmer first.
 pub fn deal<T: Copy>(ranked: [T], heat_count: Size) -> List<List<T>> {
   require heat_count > 0 or ranked.is_empty()
 

@@ -1,4 +1,5 @@
-// Finds the swimmers who may be one person with two lanes. They may be two, so all of them swim.
+// Finds the swimmers who may be one person entered twice. They may be two people, so all of them
+// stay on the sheet, in a lane or as an alternate.
 import ./entries { Entry }
 import ./names
 

@@ -36,7 +36,7 @@ const tie_note = "Note: the draw decided who made the limit.\n"
 fn format_event(event: SeededEvent, shows_settings: Bool) -> Text {
   // An event is under its own title and settings, with just the notes that apply to it.
   spec top = underlined(event.title).bytes + if shows_settings { settings(event).bytes } else { [] }
-  spec notes = (if event.misses_minimum { note(event).bytes } else { [] })
+  spec notes = (if event.misses_minimum { minimum_note(event).bytes } else { [] })
     + if event.has_tie_at_limit { tie_note.bytes } else { [] }
   claim if event.heats.is_empty() {
     result == top + no_entries.bytes
@@ -47,7 +47,7 @@ fn format_event(event: SeededEvent, shows_settings: Bool) -> Text {
   var text = underlined(event.title)
   if shows_settings { text += settings(event) }
   if event.heats.is_empty() { return text + no_entries }
-  if event.misses_minimum { text += note(event) }
+  if event.misses_minimum { text += minimum_note(event) }
   if event.has_tie_at_limit { text += tie_note }
   text + format_rows(table_rows(event))
 }
@@ -65,7 +65,7 @@ fn settings(event: SeededEvent) -> Text {
   line + "\n"
 }
 
-fn note(event: SeededEvent) -> Text { "Note: {describe_shortfall(event)}.\n" }
+fn minimum_note(event: SeededEvent) -> Text { "Note: {describe_shortfall(event)}.\n" }
 
 // Says why an event misses the minimum heat size.
 pub fn describe_shortfall(event: SeededEvent) -> Text {
