@@ -1,8 +1,7 @@
 // Reads the entries file, which is CSV with a header row.
-import csv
 import ./names
 import ./ranking { Entrant }
-import ./rows { Problem, next_row }
+import ./rows { Problem }
 import ./times
 
 // `details` has the row's cell, as it was typed, in each of the file's detail columns.
@@ -20,15 +19,8 @@ pub data Contents {
   problems: List<Problem> = [],
 }
 
-// Where each column is in a row, and how many there are.
-data Columns {
-  event: Size,
-  name: Size,
-  team: Size?,
-  time: Size,
-  details: List<DetailColumn>,
-  count: Size,
-}
+// Where each column is in a row.
+data Columns { event: Size, name: Size, team: Size?, time: Size, details: List<DetailColumn> }
 
 // A proof only knows about a call inside a `filter` if that call is known to return.
 pub spec fn has_keys(all: [Entry]) -> Bool {
@@ -41,73 +33,22 @@ spec fn entries_read() -> [Entry] { read_entry.calls.filter_map(call => call.res
 pub fn read(file: [u8]) -> Contents {
   // No entry is lost, added or changed once it's been read, and no bad row is forgotten.
   claim result.entries == entries_read()
-  claim if read_entry failed _ { not result.problems.is_empty() }
+  claim if rows.refuse_bad_shape failed _ or read_entry failed _ { not result.problems.is_empty() }
 
   // A file that isn't read to its end has a problem.
-  claim if result.problems.is_empty() { read_into returned _ }
-
-  var contents = Contents {}
-  {
-    text = rows.decode(file)
-    read_into(edit contents, text, rows.find_separator(text, is_header))
-  } catch e {
-    contents.problems.push(match e {
-      Problem(problem) => problem
-      csv.ParseError(error) => rows.describe_error(error)
-    })
-  }
-
-  contents
-}
-
-fn read_into(edit contents: Contents, text: Str, separator: csv.Separator) {
-  require contents == Contents {}
-
-  // It reads to the end, and each row after the header gives one entry or one problem.
-  claim if succeeds { last next_row returned false }
-  claim if succeeds {
-    contents.entries.size + contents.problems.size == next_row.calls.size - 2
-  }
-
-  claim contents.entries == entries_read()
-  claim if read_entry failed _ { not contents.problems.is_empty() }
+  claim if result.problems.is_empty() { rows.read_into returned _ }
 
   // Each entry is read from the latest row, by the header's columns.
   claim before read_entry(cells, places, _) {
-    last find_columns returned found
-      and found == places
-      and last next_row(at) returned true
+    last find_columns returned columns
+      and columns == places
+      and last rows.next_row(at) returned true
       and at.row == cells
   }
 
-  var reader = csv.reader(text, separator)
-  if not next_row(edit reader) { fail Problem { line: 1, message: "the file is empty" } }
-  header_line = reader.line
-  rows.refuse_line_breaks(reader.row, header_line)
-  columns = find_columns(reader.row, header_line)
-  contents.detail_columns = columns.details
-
-  while next_row(edit reader) {
-    invariant contents.entries.size + contents.problems.size == next_row.calls.size - 1
-    invariant contents.entries == entries_read()
-    invariant if read_entry failed _ { not contents.problems.is_empty() }
-
-    entry = read_entry(reader.row, columns, reader.line) catch problem {
-      contents.problems.push(problem)
-      continue
-    }
-
-    contents.entries.push(entry)
-  }
-
-  if contents.entries.is_empty() and contents.problems.is_empty() {
-    fail Problem { line: header_line, message: "there are no entries after the header" }
-  }
-}
-
-fn is_header(row: [Text]) -> Bool {
-  _ = find_columns(row, 1) catch _ { return false }
-  true
+  found = rows.read(file, "entries", find_columns, read_entry)
+  detail_columns = found.columns?.details else []
+  Contents { entries: found.items, detail_columns, problems: found.problems }
 }
 
 fn find_columns(header: [Text], line: Int) -> Columns {
@@ -126,7 +67,7 @@ fn find_columns(header: [Text], line: Int) -> Columns {
   (some(event), some(name), some(time)) = (keys.find("event"), keys.find("name"), keys.find("time"))
     else fail Problem { line, message: "the header needs the columns event, name and time" }
   details = find_detail_columns(header)
-  Columns { event, name, team: keys.find("team"), time, details, count: header.size }
+  Columns { event, name, team: keys.find("team"), time, details }
 }
 
 // True if these are just the columns with some other title than the sheet's four and notes.
@@ -158,9 +99,6 @@ fn read_entry(row: [Text], columns: Columns, line: Int) -> Entry {
       and result.details.size == columns.details.size
       and every at, column in columns.details { result.details[at] == row[column.at] }
   }
-
-  rows.refuse_line_breaks(row, line)
-  rows.refuse_wrong_size(row, columns.count, line)
 
   event = rows.read_name(row[columns.event], "event", line)
   name = rows.read_name(row[columns.name], "name", line)

@@ -1,7 +1,6 @@
 // Reads the events file, which is CSV with a header row, and a row for each of the meet's events.
-import csv
 import ./names
-import ./rows { Problem, next_row }
+import ./rows { Problem }
 import ./rules { Order, Rules }
 
 pub data Listing { title: Text, rules: Rules }
@@ -16,21 +15,20 @@ pub fn read(file: [u8], usual: Rules) -> List<Listing> {
   claim if succeeds { not result.is_empty() and are_different_events(result) }
   claim if succeeds { have_room_for_minimum(result) }
 
-  var problems = List<Problem>()
-  listed = {
-    text = rows.decode(file)
-    read_rows(text, rows.find_separator(text, is_header), usual, edit problems)
-  } catch e {
-    problems.push(match e {
-      Problem(problem) => problem
-      csv.ParseError(error) => rows.describe_error(error)
-    })
+  var first_lines = Map<Text, Int>()
+  spec var so_far: [Listing] = []
+  found = rows.read(file, "events", find_columns, (cells, columns, line) => {
+    invariant are_different_events(so_far) and have_room_for_minimum(so_far)
+    invariant every earlier in so_far { first_lines.has(names.key(earlier.title)) }
 
-    fail BadEvents { problems }
-  }
+    listing = read_listing(Row { cells, columns, line }, usual, edit first_lines)
+    spec so_far += [listing]
+    listing
+  })
 
-  if not problems.is_empty() { fail BadEvents { problems } }
-  listed
+  prove found.items == so_far
+  if not found.problems.is_empty() { fail BadEvents { problems: found.problems } }
+  found.items
 }
 
 // True if no event is listed twice, under any spelling.
@@ -42,62 +40,8 @@ spec fn have_room_for_minimum(listed: [Listing]) -> Bool {
   every listing in listed { listing.rules.min_heat <= listing.rules.lanes }
 }
 
-// Each row that isn't blank gives a listing or a problem. After a problem with the header or the
-// quotes, it fails, and the rest of the file isn't read.
-fn read_rows(
-  text: Str,
-  separator: csv.Separator,
-  usual: Rules,
-  edit problems: List<Problem>,
-) -> List<Listing> {
-  claim if succeeds {
-    are_different_events(result) and have_room_for_minimum(result)
-  }
-
-  claim if succeeds and problems.is_empty() { not result.is_empty() }
-
-  var reader = csv.reader(text, separator)
-  if not next_row(edit reader) { fail Problem { line: 1, message: "the file is empty" } }
-  header_line = reader.line
-  rows.refuse_line_breaks(reader.row, header_line)
-  columns = read_header(reader.row, header_line)
-
-  var listed = List<Listing>(), first_lines = Map<Text, Int>()
-  while next_row(edit reader) {
-    invariant are_different_events(listed) and have_room_for_minimum(listed)
-    invariant every earlier in listed { first_lines.has(names.key(earlier.title)) }
-
-    row = Row { cells: reader.row, columns, line: reader.line }
-    listing = {
-      rows.refuse_line_breaks(row.cells, row.line)
-      rows.refuse_wrong_size(row.cells, columns.size, row.line)
-      title = row.title()
-
-      // This comes before the settings, so that a bad one doesn't hide a repeat further down.
-      refuse_repeat(title, row.line, edit first_lines)
-      Listing { title, rules: row.rules(usual) }
-    } catch problem {
-      problems.push(problem)
-      continue
-    }
-
-    listed.push(listing)
-  }
-
-  if listed.is_empty() and problems.is_empty() {
-    fail Problem { line: header_line, message: "there are no events after the header" }
-  }
-
-  listed
-}
-
-fn is_header(row: [Text]) -> Bool {
-  _ = read_header(row, 1) catch _ { return false }
-  true
-}
-
 // Returns the key of each column's title.
-fn read_header(header: [Text], line: Int) -> List<Text> {
+fn find_columns(header: [Text], line: Int) -> List<Text> {
   keys = header.map(title => names.key(title))
   rows.refuse_repeated_columns(keys, ["event"] + settings, line)
   if not keys.has("event") {
@@ -112,6 +56,14 @@ fn read_header(header: [Text], line: Int) -> List<Text> {
   }
 
   keys
+}
+
+fn read_listing(row: Row, usual: Rules, edit first_lines: Map<Text, Int>) -> Listing {
+  title = row.title()
+
+  // This comes before the settings, so that a bad one doesn't hide a repeat further down.
+  refuse_repeat(title, row.line, edit first_lines)
+  Listing { title, rules: row.rules(usual) }
 }
 
 fn refuse_repeat(title: Str, line: Int, edit first_lines: Map<Text, Int>) {
