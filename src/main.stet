@@ -7,7 +7,6 @@ import ./meet { Meet }
 import ./repeats { LeftOut }
 import ./rows { Problem }
 import ./rules { HeatCount, HeatSize, Rules }
-import ./schedule
 import ./sheet
 
 // Prints a swim meet's heat sheet. FILE is CSV, with the columns event, name, time and, if you
@@ -86,15 +85,10 @@ fn read_file(path: Path?) -> List<u8> { io.reader_or_stdin(path).read_all() }
 // The entries aren't checked unless the events file, if there is one, is good.
 fn read_meet(entries_file: [u8], events_file: [u8]?, rules: Rules, keep_fastest: Bool) -> Meet {
   claim if succeeds {
-    if events_file is some(listed) {
-      result == meet.read(entries_file, :listed(schedule.read(listed, rules)), keep_fastest)
-    } else {
-      result == meet.read(entries_file, :as_entered(rules), keep_fastest)
-    }
+    result == meet.read(entries_file, meet.read_plan(events_file, rules), keep_fastest)
   }
 
-  file = events_file else return meet.read(entries_file, :as_entered(rules), keep_fastest)
-  meet.read(entries_file, :listed(schedule.read(file, rules)), keep_fastest)
+  meet.read(entries_file, meet.read_plan(events_file, rules), keep_fastest)
 }
 
 fn run(options: Options) -> Outcome {
@@ -152,7 +146,7 @@ fn run(options: Options) -> Outcome {
 
   // There's only no sheet if a file can't be read, a file is refused or writing fails.
   claim (result is :unreadable) == (io.reader_or_stdin failed _ or io.Reader.read_all failed _)
-  claim (result is :bad_events) == schedule.read failed _
+  claim (result is :bad_events) == meet.read_plan failed _
   claim (result is :bad_entries) == meet.read failed _
   claim (result is :report_lost) == report_left_out failed _
   claim (result is :output_lost) == io.with_stdout failed _
@@ -167,7 +161,7 @@ fn run(options: Options) -> Outcome {
   rules = Rules { lanes: options.lanes, circle_heats: options.circle, min_heat: options.min_heat }
   accepted = read_meet(entries_file, events_file, rules, options.keep_fastest) catch e {
     match e {
-      schedule.BadEvents(bad) => {
+      meet.BadEvents(bad) => {
         report(bad.problems, "events line")
         return :bad_events
       }

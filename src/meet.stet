@@ -1,4 +1,4 @@
-// Turns the entries file into a meet's events, and seeds them.
+// Turns the organizer's files into a meet's events, and seeds them.
 part proofs/meet
 
 import ./entries { Entry, has_keys }
@@ -19,7 +19,8 @@ pub type Plan =
 // The events have just the entries that were kept. The other lists are in line order.
 pub data Meet { events: List<Event>, left_out: List<LeftOut>, look_alikes: List<LookAlike> }
 
-// The problems are in line order.
+// A file is refused with all of its problems, in line order.
+pub data BadEvents { problems: List<Problem> }
 pub data BadEntries { problems: List<Problem> }
 
 // The entrants of the event whose title has this key, in the order that they were entered.
@@ -84,6 +85,21 @@ pub spec fn follow_plan(events: [Event], plan: Plan, all: [Entry]) -> Bool {
     :as_entered(rules) => are_events_of(events, all) and events.all(event => event.rules == rules)
     :listed(listed) => are_all_listed(all, listed) and are_listed_events(events, listed, all)
   }
+}
+
+// `usual` has the command's settings. One bad row fails the whole events file.
+pub fn read_plan(events_file: [u8]?, usual: Rules) -> Plan {
+  claim if events_file is some(given) {
+    succeeds == schedule.read(given, usual).problems.is_empty()
+      and if succeeds { result == :listed(schedule.read(given, usual).listed) }
+  } else {
+    succeeds and result == :as_entered(usual)
+  }
+
+  file = events_file else return :as_entered(usual)
+  contents = schedule.read(file, usual)
+  if not contents.problems.is_empty() { fail BadEvents { problems: contents.problems } }
+  :listed(contents.listed)
 }
 
 // One bad entry fails the whole file, since a sheet without it would leave a swimmer out. An entry

@@ -291,7 +291,7 @@ fn events_file(listed: [ListedRace]) -> Text {
 
 fn real_listed_sheet(swimmers: [Swimmer], listed: [ListedRace], usual: Rules, draw: Int) -> Text {
   events =
-    meet.read(entries_file(swimmers), :listed(schedule.read(events_file(listed), usual))).events
+    meet.read(entries_file(swimmers), meet.read_plan(events_file(listed).bytes, usual)).events
   sheet.format(meet.seed(events, draw), usual, draw, shows_settings: true)
 }
 
@@ -370,7 +370,7 @@ test "keeping the fastest gives the sheet of the model's kept lines, in any orde
 
   usual = Rules { lanes, circle_heats: 3, min_heat: min(3, lanes) }
   listed = Race.all.map(race => random_listing(race, usual, edit rng))
-  listings = schedule.read(events_file(listed), usual)
+  plan = meet.read_plan(events_file(listed).bytes, usual)
 
   // Both orders have to give the sheet of these lines.
   kept = model_keep_fastest(swimmers).0
@@ -384,7 +384,7 @@ test "keeping the fastest gives the sheet of the model's kept lines, in any orde
     expect printed == real_sheet(kept, usual, draw)
     expect reports(alone) == left_out
 
-    whole = meet.read(file, :listed(listings), keep_fastest: true)
+    whole = meet.read(file, plan, keep_fastest: true)
     expect sheet.format(meet.seed(whole.events, draw), usual, draw, shows_settings: true)
       == real_listed_sheet(kept, listed, usual, draw)
     expect reports(whole) == left_out

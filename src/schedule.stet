@@ -5,15 +5,15 @@ import ./rules { Order, Rules }
 
 pub data Listing { title: Text, rules: Rules }
 
-// The problems are in line order.
-pub data BadEvents { problems: List<Problem> }
+// Both lists are in line order. If there are problems, the file can't be used.
+pub data Contents { listed: List<Listing>, problems: List<Problem> }
 
 const settings: List<Text> = ["lanes", "circle", "min-heat", "order", "limit"]
 
-// Returns the events in the file's order. `usual` stands in for a blank cell or a missing column.
-pub fn read(file: [u8], usual: Rules) -> List<Listing> {
-  claim if succeeds { not result.is_empty() and are_different_events(result) }
-  claim if succeeds { have_room_for_minimum(result) }
+// `usual` stands in for a blank cell or a missing column.
+pub fn read(file: [u8], usual: Rules) -> Contents {
+  claim if result.problems.is_empty() { not result.listed.is_empty() }
+  claim are_different_events(result.listed) and have_room_for_minimum(result.listed)
 
   var first_lines = Map<Text, Int>()
   spec var so_far: [Listing] = []
@@ -27,8 +27,7 @@ pub fn read(file: [u8], usual: Rules) -> List<Listing> {
   })
 
   prove found.items == so_far
-  if not found.problems.is_empty() { fail BadEvents { problems: found.problems } }
-  found.items
+  Contents { listed: found.items, problems: found.problems }
 }
 
 // True if no event is listed twice, under any spelling.

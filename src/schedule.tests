@@ -1,15 +1,18 @@
 const usual = Rules { lanes: 8, circle_heats: 3, min_heat: 3 }
 
 fn problems(file: [u8]) -> List<Text> {
-  _ = read(file, usual) catch bad {
-    return bad.problems.map(problem => "{problem.line}: {problem.message}")
-  }
+  read(file, usual).problems.map(problem => "{problem.line}: {problem.message}")
+}
 
-  []
+// Expects the file to have no problems.
+fn listings(file: [u8]) -> List<Listing> {
+  contents = read(file, usual)
+  expect contents.problems == []
+  contents.listed
 }
 
 test "events keep the file's order and spelling, and the command's settings" {
-  expect read("event\n50 free\n\n 10  Women’s; Fly \n", usual) == [
+  expect listings("event\n50 free\n\n 10  Women’s; Fly \n") == [
     Listing { title: "50 free", rules: usual },
     Listing { title: "10 Women’s; Fly", rules: usual },
   ]
@@ -17,7 +20,7 @@ test "events keep the file's order and spelling, and the command's settings" {
 
 test "each setting is the row's own, unless its cell is blank" {
   file = "event,lanes,circle,min-heat\nA,6,,\nB, ,0,\u{200b}\nC,,,8\nD,1,1,1\n"
-  expect read(file, usual).map(listing => listing.rules) == [
+  expect listings(file).map(listing => listing.rules) == [
     Rules { ..usual, lanes: 6 },
     Rules { ..usual, circle_heats: 0 },
     Rules { ..usual, min_heat: 8 },
@@ -27,12 +30,12 @@ test "each setting is the row's own, unless its cell is blank" {
 
 test "a spreadsheet's export is read, with its columns in any order and its notes ignored" {
   file = "\u{feff}Notes, MIN–Heat ,Event,notes\r\n,,,\r\n\"\"\"\",2,50 Free,x\r\n,,,\r\n"
-  expect read(file.replace(",", each(",", ";", "\t", "|")), usual)
+  expect listings(file.replace(",", each(",", ";", "\t", "|")))
     == [Listing { title: "50 Free", rules: Rules { ..usual, min_heat: 2 } }]
 }
 
 test "a number is read as an option's is" {
-  expect read("event,lanes\nA,{each("6", "+6", "06", " 6\u{200b} ")}", usual)[0].rules.lanes == 6
+  expect listings("event,lanes\nA,{each("6", "+6", "06", " 6\u{200b} ")}")[0].rules.lanes == 6
 }
 
 test "a number that isn't allowed is refused" {
@@ -44,12 +47,12 @@ test "a number that isn't allowed is refused" {
 
 test "the order is slowest first unless it's fastest first, in any case" {
   file = "event,order\nA,\nB,Slowest first\nC,fastest first\nD, FASTEST  First\n"
-  expect read(file, usual).map(listing => listing.rules.order)
+  expect listings(file).map(listing => listing.rules.order)
     == [:slowest_first, :slowest_first, :fastest_first, :fastest_first]
 }
 
 test "a blank limit is none, and a limit may be below the minimum" {
-  expect read("event,limit\nA,\nB,1\nC,12\n", usual).map(listing => listing.rules.limit)
+  expect listings("event,limit\nA,\nB,1\nC,12\n").map(listing => listing.rules.limit)
     == [none, 1, 12]
 }
 
@@ -121,5 +124,5 @@ test "a damaged file gives events or problems" (position: u16, new_byte: u8?) {
   var file = copy "lanes,event,min-heat\r\n6,\"Mädchen, 50\",2\r\n,50 Free,\n".bytes
   at = Int(position) % file.size
   if new_byte is some(byte) { file[at] = byte } else { file.truncate(at) }
-  expect not problems(file).is_empty() or not read(file, usual).is_empty()
+  expect not problems(file).is_empty() or not listings(file).is_empty()
 }
