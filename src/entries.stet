@@ -11,13 +11,15 @@ pub data Entry { line: Int, event: Text, entrant: Entrant, details: List<Text> =
 // club or course. That's any other column but the notes.
 pub data DetailColumn { at: Size, title: Text }
 
-// Each row that isn't blank is an entry or a problem. After a problem with the header, the encoding
-// or the quotes, the rest of the file isn't read.
+// The entries and the problems are in line order. If there are problems, the file can't be used.
 pub data Contents {
   entries: List<Entry> = [],
   detail_columns: List<DetailColumn> = [],
   problems: List<Problem> = [],
 }
+
+// The titles of the columns that the sheet is made from.
+const sheet_titles: List<Text> = ["event", "name", "team", "time"]
 
 // Where each column is in a row.
 data Columns { event: Size, name: Size, team: Size?, time: Size, details: List<DetailColumn> }
@@ -62,7 +64,7 @@ fn find_columns(header: [Text], line: Int) -> Columns {
   claim if succeeds { are_detail_columns(result.details, header) }
 
   keys = header.map(title => names.key(title))
-  rows.refuse_repeated_columns(keys, ["event", "name", "team", "time"], line)
+  rows.refuse_repeated_columns(keys, sheet_titles, line)
 
   (some(event), some(name), some(time)) = (keys.find("event"), keys.find("name"), keys.find("time"))
     else fail Problem { line, message: "the header needs the columns event, name and time" }
@@ -83,7 +85,8 @@ fn find_detail_columns(header: [Text]) -> List<DetailColumn> {
 
   var columns = List<DetailColumn>()
   for at, title in header {
-    if names.key(title) is "event" | "name" | "team" | "time" | "notes" { continue }
+    key = names.key(title)
+    if sheet_titles.has(key) or key == "notes" { continue }
     columns.push(DetailColumn { at, title: names.visible(title) })
   }
 

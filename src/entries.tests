@@ -60,7 +60,7 @@ test "stray quotes can't swallow a swimmer" {
     == ["2: a quote isn't closed"]
 }
 
-test "stray quotes can't swallow a swimmer in a column that's ignored" {
+test "stray quotes can't swallow a swimmer in a column that the sheet doesn't use" {
   ditto_marks = "event,name,time,notes\n50 Free,Ann,NT,\"\n50 Free,Bo,NT,\"\n50 Free,Cy,NT,\n"
   expect problems(ditto_marks.replace(",", each(",", ";", "\t"))) == ["2: {line_break}"]
   expect problems("notes,event,name,time\n\",50 Free,Ann,NT\n\",50 Free,Bo,NT\n")
@@ -216,7 +216,7 @@ test "a mark that changes the direction of text is refused in a time" {
     == ["2: the time has a line break or a control character in it"]
 }
 
-test "an ignored column may have commas" {
+test "a note may have commas" {
   note = each("a, b, c, d, e", ", a")
   expect read("event,name,time,notes\n50 Free,Ann,NT,\"{note}\"\n")
     == Contents { entries: [entry(2, "Ann", "", none)] }

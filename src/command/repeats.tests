@@ -206,7 +206,7 @@ test "a bad line is refused though it's a repeat, and then no repeat is reported
   })
 }
 
-test "--keep-fastest refuses namesakes whom an ignored column tells apart" with scenarios {
+test "--keep-fastest refuses namesakes whom a detail column tells apart" with scenarios {
   with_tool(() => {
     (title, column) =
       each(("club", "column 3 (club)"), (" Surname ", "column 3 (Surname)"), ("", "column 3"))
