@@ -2,10 +2,8 @@
 import cli
 import io
 import ./lanes { LaneCount }
-import ./look_alikes { LookAlike }
 import ./meet { Meet }
-import ./repeats { LeftOut }
-import ./rows { Problem }
+import ./messages { report_left_out, warn, warn_of_look_alikes, warn_of_problems }
 import ./rules { HeatCount, HeatSize, Rules }
 import ./sheet
 
@@ -34,49 +32,6 @@ table Outcome | exit_code: u8 {
   small_heats | 3
   report_lost | 4
   output_lost | 4
-}
-
-fn warn(message: Str) { io.print_error("heats: {message}") }
-
-fn report(problems: [Problem], place: Str) {
-  for problem in problems { warn("{place} {problem.line}: {problem.message}") }
-  warn("no sheet was printed")
-}
-
-data ReportLost {}
-
-// This can't use `warn`, which ignores a failed write. A report is the only sign that a line went.
-fn report_left_out(left_out: [LeftOut]) {
-  // Each is reported once, in order, and nothing else is.
-  claim if succeeds { Stderr.write.calls.size == left_out.size }
-  claim before Stderr.write(report) {
-    report == describe_left_out(left_out[Stderr.write.calls.size]).bytes
-  }
-
-  // It succeeds just if standard error took every report.
-  claim succeeds == every Stderr.write(_) returned outcome { outcome is :done }
-
-  for gone in left_out {
-    if Stderr.write(describe_left_out(gone)) is :failed(_) { fail ReportLost {} }
-  }
-}
-
-// The name needs no escaping, since one with a control character is refused.
-fn describe_left_out(gone: LeftOut) -> Text {
-  (line, name) = (gone.entry.line, gone.entry.entrant.name)
-  "heats: line {line}: left out {name}, since line {gone.kept_line} is kept\n"
-}
-
-fn warn_of_look_alikes(found: [LookAlike]) {
-  // Each gets one warning, in order.
-  claim warn.calls.size == found.size
-  claim before warn(message) { message == describe_look_alike(found[warn.calls.size]) }
-
-  for alike in found { warn(describe_look_alike(alike)) }
-}
-
-fn describe_look_alike(alike: LookAlike) -> Text {
-  "line {alike.line}: {alike.name} may be the swimmer on line {alike.earlier_line}"
 }
 
 // Reads standard input if there's no path.
@@ -162,11 +117,11 @@ fn run(options: Options) -> Outcome {
   accepted = read_meet(entries_file, events_file, rules, options.keep_fastest) catch e {
     match e {
       meet.BadEvents(bad) => {
-        report(bad.problems, "events line")
+        warn_of_problems(bad.problems, "events line")
         return :bad_events
       }
       meet.BadEntries(bad) => {
-        report(bad.problems, "line")
+        warn_of_problems(bad.problems, "line")
         return :bad_entries
       }
     }
@@ -187,10 +142,8 @@ fn run(options: Options) -> Outcome {
     return :output_lost
   }
 
-  small = seeded.filter(event => event.misses_minimum)
-  for event in small { warn("{event.title}: {sheet.describe_shortfall(event)}") }
-
-  if small.is_empty() { :printed } else { :small_heats }
+  messages.warn_of_small_heats(seeded)
+  if seeded.any(event => event.misses_minimum) { :small_heats } else { :printed }
 }
 
 // The library says that any FileOrDash may be standard output, but ours are only read.
