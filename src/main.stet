@@ -5,6 +5,7 @@ import ./lanes { LaneCount }
 import ./meet { Meet }
 import ./messages { report_left_out, warn, warn_of_look_alikes, warn_of_problems }
 import ./rules { HeatCount, HeatSize, Rules }
+import ./seeding { SeededEvent }
 import ./sheet
 
 // Prints a swim meet's heat sheet. FILE is CSV, with the columns event, name, time and, if you
@@ -24,6 +25,14 @@ data Options {
 
 Options is cli.Cli { file as "FILE", events as "--events FILE" }
 
+fn Options.rules(self) -> Rules {
+  // The claims below call this too, so they wouldn't notice if it mixed up two options.
+  claim result.lanes == @lanes and result.circle_heats == @circle and result.min_heat == @min_heat
+  claim result.order is :slowest_first and result.limit is none
+
+  Rules { lanes: @lanes, circle_heats: @circle, min_heat: @min_heat }
+}
+
 table Outcome | exit_code: u8 {
   printed     | 0
   bad_entries | 1
@@ -34,88 +43,39 @@ table Outcome | exit_code: u8 {
   output_lost | 4
 }
 
-// Reads standard input if there's no path.
-fn read_file(path: Path?) -> List<u8> { io.reader_or_stdin(path).read_all() }
-
-// The entries aren't checked unless the events file, if there is one, is good.
-fn read_meet(entries_file: [u8], events_file: [u8]?, rules: Rules, keep_fastest: Bool) -> Meet {
-  claim if succeeds {
-    result == meet.read(entries_file, meet.read_plan(events_file, rules), keep_fastest)
-  }
-
-  meet.read(entries_file, meet.read_plan(events_file, rules), keep_fastest)
-}
-
 fn run(options: Options) -> Outcome {
   claim never uses programs
   claim never uses files except [files.read]
 
-  // If either file can't be used, or a left-out line can't be reported, nothing at all is printed.
-  claim if result is :unreadable | :bad_entries | :bad_events | :report_lost { io.printed() == [] }
-
-  spec chosen = Rules {
-    lanes: options.lanes,
-    circle_heats: options.circle,
-    min_heat: options.min_heat,
-  }
-
-  // What's printed is the sheet for the files that were named and the organizer's settings.
-  claim if result is :printed | :small_heats {
-    any read_meet(entered, listed, given, keep_fastest) returned read {
-      given == chosen
-        and keep_fastest == options.keep_fastest
-        and (any read_file(path) returned contents {
-          path == options.file.path() and contents == entered
-        })
-        and (listed is none) == (options.events is none)
-        and (if options.events is some(events) {
-          any read_file(path) returned contents {
-            path == events.path() and listed is some(file) and contents == file
-          }
-        })
-        and io.printed()
-          == sheet.format(
-            meet.seed(read.events, options.draw),
-            chosen,
-            options.draw,
-            listed is not none,
-          ).bytes
-        and (result is :small_heats)
-          == meet.seed(read.events, options.draw).any(event => event.misses_minimum)
-    }
-  }
-
-  // The entries that were left out are reported once, before the sheet, if the files are good.
-  claim report_left_out.calls.size <= 1
-  claim before io.with_stdout(_) { report_left_out returned _ }
-  claim before report_left_out(reported) {
-    last read_meet returned read and reported == read.left_out
-  }
-
-  // So are the look-alikes, after those.
-  claim warn_of_look_alikes.calls.size <= 1
-  claim before io.with_stdout(_) { warn_of_look_alikes returned _ }
-  claim before warn_of_look_alikes(found) {
-    report_left_out returned _ and last read_meet returned read and found == read.look_alikes
-  }
-
-  // There's only no sheet if a file can't be read, a file is refused or writing fails.
+  // It stops early just if a file can't be read or is refused, and then prints nothing at all.
+  claim if result is :unreadable | :bad_entries | :bad_events { io.printed() == [] }
   claim (result is :unreadable) == (io.reader_or_stdin failed _ or io.Reader.read_all failed _)
   claim (result is :bad_events) == meet.read_plan failed _
   claim (result is :bad_entries) == meet.read failed _
-  claim (result is :report_lost) == report_left_out failed _
-  claim (result is :output_lost) == io.with_stdout failed _
 
-  (entries_file, events_file) = {
-    (read_file(options.file.path()), options.events.map(events => read_file(events.path())))
-  } catch e {
-    warn("{e}")
-    return :unreadable
+  // Otherwise the meet that was read is published once, and nothing else prints or reports.
+  claim if result is not :unreadable | :bad_entries | :bad_events {
+    last publish returned outcome and result == outcome
   }
 
-  rules = Rules { lanes: options.lanes, circle_heats: options.circle, min_heat: options.min_heat }
-  accepted = read_meet(entries_file, events_file, rules, options.keep_fastest) catch e {
+  claim publish.calls.size <= 1
+  claim before publish(published, given) {
+    given == options
+      and last read_meet(named) returned read
+      and named == options
+      and published == read
+  }
+
+  claim never uses Stdout except [publish]
+  claim never uses report_left_out except [publish]
+  claim never uses warn_of_look_alikes except [publish]
+
+  accepted = read_meet(options) catch e {
     match e {
+      io.Error(error) => {
+        warn("{error}")
+        return :unreadable
+      }
       meet.BadEvents(bad) => {
         warn_of_problems(bad.problems, "events line")
         return :bad_events
@@ -127,16 +87,87 @@ fn run(options: Options) -> Outcome {
     }
   }
 
-  // These come first, since a reader that stops early, as `head` does, ends the program.
+  publish(accepted, options)
+}
+
+// The entries aren't checked unless the events file, if there is one, is good.
+fn read_meet(options: Options) -> Meet {
+  // The meet comes from the files that were named and the organizer's settings.
+  claim if succeeds {
+    any read_files(named) returned read {
+      plan = meet.read_plan(read.events, options.rules())
+      named == options and result == meet.read(read.entries, plan, options.keep_fastest)
+    }
+  }
+
+  given = read_files(options)
+  meet.read(given.entries, meet.read_plan(given.events, options.rules()), options.keep_fastest)
+}
+
+data Files { entries: List<u8>, events: List<u8>? }
+
+// Both are read before either is checked.
+fn read_files(options: Options) -> Files {
+  claim if succeeds {
+    was_read(options.file, result.entries)
+      and (result.events is none) == (options.events is none)
+      and if options.events is some(file) and result.events is some(contents) {
+        was_read(file, contents)
+      }
+  }
+
+  Files {
+    entries: read_file(options.file.path()),
+    events: options.events.map(events => read_file(events.path())),
+  }
+}
+
+spec fn was_read(file: cli.FileOrDash, contents: [u8]) -> Bool {
+  any read_file(path) returned read { path == file.path() and read == contents }
+}
+
+// Reads standard input if there's no path.
+fn read_file(path: Path?) -> List<u8> { io.reader_or_stdin(path).read_all() }
+
+// Reports on the entries, and then prints the sheet. The reports come first, since a reader that
+// stops early, as `head` does, ends the program.
+fn publish(accepted: Meet, options: Options) -> Outcome {
+  // The entries that were left out are reported once, and so are the look-alikes, after those.
+  claim report_left_out.calls.size <= 1 and warn_of_look_alikes.calls.size <= 1
+  claim before report_left_out(reported) { reported == accepted.left_out }
+  claim before warn_of_look_alikes(found) {
+    report_left_out returned _ and found == accepted.look_alikes
+  }
+
+  claim before io.with_stdout(_) {
+    report_left_out returned _ and warn_of_look_alikes returned _
+  }
+
+  // There's only no sheet if writing fails, and nothing is printed once a report is lost.
+  claim (result is :report_lost) == report_left_out failed _
+  claim (result is :output_lost) == io.with_stdout failed _
+  claim if result is :report_lost { io.printed() == [] }
+
+  // Otherwise what's printed is this meet's sheet.
+  claim if result is not :report_lost | :output_lost {
+    events = meet.seed(accepted.events, options.draw)
+    io.printed()
+        == sheet.format(events, options.rules(), options.draw, options.events is not none).bytes
+      and result == if events.any(event => event.misses_minimum) { :small_heats } else { :printed }
+  }
+
   report_left_out(accepted.left_out) catch _ {
     warn("a left-out line couldn't be reported, so no sheet was printed")
     return :report_lost
   }
 
   warn_of_look_alikes(accepted.look_alikes)
+  print_sheet(meet.seed(accepted.events, options.draw), options)
+}
 
-  seeded = meet.seed(accepted.events, options.draw)
-  text = sheet.format(seeded, rules, options.draw, shows_settings: events_file is not none)
+fn print_sheet(seeded: [SeededEvent], options: Options) -> Outcome {
+  shows_settings = options.events is not none
+  text = sheet.format(seeded, options.rules(), options.draw, shows_settings)
   io.with_stdout(print => print(text)) catch e {
     warn("the sheet is incomplete: {e}")
     return :output_lost
