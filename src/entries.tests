@@ -265,3 +265,13 @@ test "a damaged file gives entries or problems" (position: u16, new_byte: u8?) {
   if new_byte is some(byte) { file[at] = byte } else { file.truncate(at) }
   expect read(file) != Contents {}
 }
+
+test "a time that was rounded to tenths is taken as exact" {
+  expect read("{header}50 Free,Ann,Eels,01:02.4\n")
+    == Contents { entries: [entry(2, "Ann", "Eels", 6240)] }
+}
+
+test "a decimal comma passes for a separator in a row that's a cell short" {
+  expect read("event,name,team,time,notes\n50 Free,Ann,Eels,28,50\n")
+    == Contents { entries: [entry(2, "Ann", "Eels", 2800)] }
+}

@@ -23,6 +23,10 @@ test "the faster time is kept, and any time beats no time" {
   expect_kept("50 free,ann,a,999999:00.00", "50 Free,Ann,A,NT")
 }
 
+test "a mistyped faster time replaces a good one" {
+  expect_kept("800 Free,Ann,Eels,9.48", "800 Free,Ann,Eels,9:50.00")
+}
+
 test "each line that's left out names the line that's kept in the end" {
   sifted = sift_rows([
     "50 Free,Ann,A,31.00",
