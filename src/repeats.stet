@@ -256,7 +256,6 @@ fn find_best(all: [Entry], firsts: [Size]) -> List<Size> {
   // Each swimmer's best so far is noted at the position of their first entry.
   var leaders = copy firsts
   for at, first in firsts {
-    invariant leaders.size == all.size
     invariant every i, leader in leaders { leader < all.size and is_repeat(all[leader], all[i]) }
     invariant every i in 0..at { not is_preferred(all[i], all[leaders[firsts[i]]]) }
 

@@ -59,7 +59,6 @@ fn read_into<Columns: Copy + Owned, Item: Owned>(
 
   while next_row(edit reader) {
     invariant found.items.size + found.problems.size == next_row.calls.size - 1
-    invariant if refuse_bad_shape failed _ { not found.problems.is_empty() }
 
     item = {
       refuse_bad_shape(reader.row, column_count, reader.line)

@@ -18,6 +18,7 @@ pub fn read(file: [u8], usual: Rules) -> Contents {
   var first_lines = Map<Text, Int>()
   spec var so_far: [Listing] = []
   found = rows.read(file, "events", find_columns, (cells, columns, line) => {
+    // `so_far` stands for the list that `rows.read` is building, which can't be named here.
     invariant are_different_events(so_far) and have_room_for_minimum(so_far)
     invariant every earlier in so_far { first_lines.has(names.key(earlier.title)) }
 
