@@ -39,7 +39,8 @@ fn with_plain_marks(name: Str) -> Text {
 // accent, an apostrophe or a dash was typed.
 pub fn key(name: Str) -> Text {
   // Most names are ASCII, whose only character that's removed or replaced here is the backtick.
-  if name.is_ascii() and not name.has('`') { return unicode.name_key(tidy(name)) }
+  // Once such a name is tidy, `name_key` would only change its case.
+  if name.is_ascii() and not name.has('`') { return tidy(name).lower_ascii() }
 
   unicode.name_key(visible(with_plain_marks(name)))
 }

@@ -60,7 +60,8 @@ test "letters, accents, digits, punctuation and where words end all count" {
 }
 
 test "an ASCII name has the key that it would get the long way" {
-  name = " Ann{Char(u8(each(0..128)))}Lee"
+  char = Char(u8(each(0..128)))
+  name = each(" Ann{char}Lee", "{char}Ann{char}")
   expect key(name) == key("{name}\u{200b}")
 }
 
