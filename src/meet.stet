@@ -244,6 +244,17 @@ fn in_title_order(events: [Event]) -> List<Event> {
   claim result.sorted((a, b) => is_printed_before(a.title, b.title))
 
   prove is_strict_weak_order(events, (a, b) => is_printed_before(a.title, b.title))
+
+  // The sort's key gives that order. Without this step, the proof needs a much longer search.
+  prove every a in events {
+    every b in events {
+      is_printed_before(a.title, b.title)
+        == ((names.sort_key(a.title), a.title) < (names.sort_key(b.title), b.title))
+    }
+  } by {
+    unfold is_printed_before(a.title, b.title)
+  }
+
   events.sorted_by(event => (names.sort_key(event.title), event.title))
 }
 
